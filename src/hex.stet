@@ -1,0 +1,83 @@
+// The hexagonal grid, in axial coordinates.
+
+// The largest number in a scenario. With it, a sum of products of two numbers still fits in an Int.
+pub const max_number = 1_000_000_000
+
+pub type Coordinate = Int where -max_number <= it <= max_number
+pub type Count = Int where 0 <= it <= max_number
+pub type Positive = Int where 1 <= it <= max_number
+
+// A hexagon with a flat top. Adding 1 to q leads to its lower right, and adding 1 to r leads down.
+pub data Cell { q: Coordinate, r: Coordinate }
+
+pub Cell is Ordered
+
+pub Cell is Shown {
+  fn text(self) -> Text { "{@q},{@r}" }
+}
+
+// Returns the fewest steps that cover an offset.
+pub fn length(q: Int, r: Int) -> Int { max(max(q.abs(), r.abs()), (q + r).abs()) }
+
+// Returns the fewest steps from one cell to another, whether or not the cells between are served.
+pub fn steps(from: Cell, to: Cell) -> Int { length(to.q - from.q, to.r - from.r) }
+
+spec fn touches(a: Cell, b: Cell) -> Bool {
+  (b.q - a.q, b.r - a.r) is (1, 0) | (0, 1) | (-1, 1) | (-1, 0) | (0, -1) | (1, -1)
+}
+
+// Every rule about distance relies on `steps`. These two lemmas show that it's the length of the
+// shortest walk between touching cells.
+pub proof fn no_walk_is_shorter(from: Cell, next: Cell, to: Cell) {
+  claim steps(from, to) >= 0 and (steps(from, to) == 0) == (from == to)
+  claim if touches(from, next) { steps(from, to) <= 1 + steps(next, to) }
+}
+
+pub proof fn some_walk_is_as_short(from: Cell, to: Cell) {
+  require from != to
+  claim touches(from, step_toward(from, to))
+  claim steps(step_toward(from, to), to) == steps(from, to) - 1
+}
+
+spec fn step_toward(from: Cell, to: Cell) -> Cell {
+  q = (to.q - from.q).sign()
+  r = (to.r - from.r).sign()
+  Cell { q: from.q + q, r: if q == r { from.r } else { from.r + r } }
+}
+
+// Some cells that a line of a scenario names together.
+pub type Area = around(center: Cell, radius: Count) | between(low: Cell, high: Cell)
+
+pub fn Area.has(self, cell: Cell) -> Bool {
+  match self {
+    :around(center, radius) => steps(center, cell) <= radius
+    :between(low, high) => low.q <= cell.q <= high.q and low.r <= cell.r <= high.r
+  }
+}
+
+pub fn Area.cell_count(self) -> Int {
+  match self {
+    :around(_, radius) => 3 * radius * (radius + 1) + 1
+    :between(low, high) => (high.q - low.q + 1) * (high.r - low.r + 1)
+  }
+}
+
+pub fn Area.cells(self) -> List<Cell> {
+  (low, high) = match self {
+    :around(center, radius) => (
+      Cell { q: center.q - radius, r: center.r - radius },
+      Cell { q: center.q + radius, r: center.r + radius },
+    )
+    :between(low, high) => (low, high)
+  }
+
+  var cells = List<Cell>()
+  cells.reserve(@cell_count())  // An area that can't fit in memory fails here, and not slowly.
+  for q in low.q..=high.q {
+    for r in low.r..=high.r {
+      if @has(Cell { q, r }) { cells.push(Cell { q, r }) }
+    }
+  }
+
+  cells
+}
