@@ -1,0 +1,160 @@
+// Reads a scenario from its text. README.md describes the format.
+import ./hex { Area, Cell, Coordinate, Count, Positive, max_number }
+import ./scenario { Mistake, Need, Pin, Scenario, Span }
+
+// The words of one line, which are read from left to right.
+type Line { number: Int, words: List<Str>, position: Size = 0 }
+
+fn Line.mistake(self, message: Str) -> Mistake { Mistake { line_number: @number, message } }
+
+fn Line.expected(self, what: Str) -> Mistake {
+  found = if @is_done() { "the line ends" } else { "found '{@words[@position]}'" }
+  @mistake("expected {what}, but {found}")
+}
+
+fn Line.is_done(self) -> Bool { @position == @words.size }
+
+// Moves past the next word if it's this keyword.
+fn Line.accept(edit self, keyword: Str) -> Bool {
+  if @words.get(@position) != keyword { return false }
+  @position += 1
+  true
+}
+
+fn Line.next<T: Plain>(edit self, what: Str, convert: fn(Str) -> T?) -> T {
+  word = @words.get(@position) else fail @expected(what)
+  value = convert(word) else fail @expected(what)
+  @position += 1
+  value
+}
+
+fn to_positive(word: Str) -> Positive? { Positive.of(try word.to_int()) }
+
+fn to_cell(word: Str) -> Cell? {
+  (q, r) = word.cut(',')
+  Cell { q: try Coordinate.of(try q.to_int()), r: try Coordinate.of(try (try r).to_int()) }
+}
+
+fn to_span(word: Str) -> Span? {
+  (start, end) = word.cut('-')
+  first = try to_positive(start)
+  last = try to_positive(end else start)
+  if first <= last { Span { first, last } } else { none }
+}
+
+fn Line.positive(edit self) -> Positive {
+  @next("a number from 1 to {max_number}", word => to_positive(word))
+}
+
+fn Line.count(edit self) -> Count {
+  @next("a number from 0 to {max_number}", word => Count.of(try word.to_int()))
+}
+
+fn Line.cell(edit self) -> Cell {
+  @next("a cell such as 2,-1, with neither number beyond {max_number}", word => to_cell(word))
+}
+
+fn Line.area(edit self) -> Area {
+  cell = @cell()
+  if @accept("to") {
+    other = @cell()
+    low = Cell { q: min(cell.q, other.q), r: min(cell.r, other.r) }
+    return :between(low, Cell { q: max(cell.q, other.q), r: max(cell.r, other.r) })
+  }
+
+  radius: Count = if @accept("radius") { @count() } else { 0 }
+  if max(cell.q.abs(), cell.r.abs()) + radius > max_number {
+    fail @mistake("this area reaches a coordinate beyond {max_number}")
+  }
+
+  :around(cell, radius)
+}
+
+// Reads one or more items, and the word `at` that follows them.
+fn Line.list_before_at<T: Plain>(edit self, what: Str, convert: fn(Str) -> T?) -> List<T> {
+  var items: List<T> = [@next(what, convert)]
+  while not @accept("at") { items.push(@next("'at' or {what}", convert)) }
+  items
+}
+
+type Ban { spans: List<Span>, area: Area, line_number: Int }
+
+// What the lines so far have said. Bans wait until the whole map is known.
+type Draft {
+  channel_count: Positive? = none,
+  reuse: Positive? = none,
+  needs: Map<Cell, Need> = Map(),
+  bans: List<Ban> = [],
+  pins: List<Pin> = [],
+}
+
+fn Draft.add(edit self, edit line: Line) {
+  if line.accept("channels") {
+    if @channel_count is not none { fail line.mistake("there's already a 'channels' line") }
+    @channel_count = line.positive()
+  } else if line.accept("reuse") {
+    if @reuse is not none { fail line.mistake("there's already a 'reuse' line") }
+    @reuse = line.positive()
+  } else if line.accept("demand") {
+    demand = line.count()
+    if not line.accept("at") { fail line.expected("'at'") }
+    for cell in line.area().cells() { @needs[cell] = Need { demand } }
+  } else if line.accept("forbid") {
+    spans = line.list_before_at("a channel or a range such as 3-5", word => to_span(word))
+    @bans.push(Ban { spans, area: line.area(), line_number: line.number })
+  } else if line.accept("pin") {
+    channels = line.list_before_at("a channel", word => to_positive(word))
+    cell = line.cell()
+    for channel in channels { @pins.push(Pin { cell, channel, line_number: line.number }) }
+  } else {
+    fail line.expected("channels, reuse, demand, forbid or pin")
+  }
+
+  if not line.is_done() { fail line.expected("the end of the line") }
+}
+
+fn apply_ban(edit scenario: Scenario, ban: Ban) {
+  line_number = ban.line_number
+  if ban.spans.first_where(span => span.last > scenario.channel_count) is some(span) {
+    message = "there's no channel {span.last}: the last one is {scenario.channel_count}"
+    fail Mistake { line_number, message }
+  }
+
+  // The area may be far larger than the map, so look through whichever has fewer cells.
+  cells = if ban.area.cell_count() < scenario.needs.size {
+    ban.area.cells().filter(cell => scenario.needs.has(cell))
+  } else {
+    scenario.needs.keys().filter(cell => ban.area.has(cell))
+  }
+
+  if cells.is_empty() {
+    fail Mistake { line_number, message: "no cell there is on the map" }
+  }
+
+  for cell in cells { scenario.needs[cell].forbidden.extend(ban.spans) }
+}
+
+fn missing(keyword: Str) -> Mistake {
+  Mistake { line_number: none, message: "the scenario needs a '{keyword}' line" }
+}
+
+pub fn parse(text: Str) -> Scenario {
+  var draft = Draft {}
+  for index, source in text.lines() {
+    (content, _) = source.cut('#')
+    var line = Line { number: index + 1, words: content.words().list() }
+    if not line.is_done() { draft.add(edit line) }
+  }
+
+  Draft { channel_count, reuse, needs, bans, pins } = take draft
+  var scenario = Scenario {
+    channel_count: channel_count else fail missing("channels"),
+    reuse: reuse else fail missing("reuse"),
+    needs,
+    pins,
+  }
+
+  if scenario.needs.is_empty() { fail missing("demand") }
+  for ban in bans { apply_ban(edit scenario, ban) }
+  scenario
+}

@@ -1,0 +1,83 @@
+const start = "channels 9\nreuse 3\ndemand 1 at 0,0 radius 1\n"
+
+fn complaint(text: Str) -> Text {
+  _ = parse(text) catch mistake { return mistake.describe() }
+  "none"
+}
+
+test "reads every kind of line, in any order" {
+  scenario = parse("""
+    forbid 2 5-7 at 1,0 radius 1  # This comes before its cells.
+    pin 4 9 at -1,0
+
+    demand 2 at 1,0 to -1,0
+    demand 0 at +1,0
+    reuse 3
+    channels 9
+    """)
+  forbidden: List<Span> = [Span { first: 2, last: 2 }, Span { first: 5, last: 7 }]
+  left = Cell { q: -1, r: 0 }
+  expect scenario == Scenario {
+    channel_count: 9,
+    reuse: 3,
+    needs: Map.of_pairs([
+      (left, Need { demand: 2 }),
+      (Cell { q: 0, r: 0 }, Need { demand: 2, forbidden }),
+      (Cell { q: 1, r: 0 }, Need { demand: 0, forbidden }),
+    ]),
+    pins: [
+      Pin { cell: left, channel: 4, line_number: 2 },
+      Pin { cell: left, channel: 9, line_number: 2 },
+    ],
+  }
+}
+
+test "a ban covers just the cells of its area, however large that is" {
+  radius = each(0, 1, 2, 3, 5, 1_000_000)
+  scenario = parse("{start}demand 1 at 0,0 radius 3\nforbid 4 at 3,0 radius {radius}")
+  expect scenario.needs.size == 37
+  for cell, need in scenario.needs {
+    distance = ((cell.q - 3).abs() + cell.r.abs() + (cell.q - 3 + cell.r).abs()) / 2
+    expect need.forbids(4) == (distance <= radius)
+    expect not need.forbids(3) and not need.forbids(5)
+  }
+}
+
+test "says which line is missing" {
+  expect complaint("") == "the scenario needs a 'channels' line"
+  expect complaint("channels 1") == "the scenario needs a 'reuse' line"
+  expect complaint("channels 1\r\nreuse 1\r\n") == "the scenario needs a 'demand' line"
+}
+
+test "says what's wrong with a line" {
+  cell = "a cell such as 2,-1, with neither number beyond 1000000000"
+  for (line, message) in [
+    ("cell 0,0", "expected channels, reuse, demand, forbid or pin, but found 'cell'"),
+    ("channels 4", "there's already a 'channels' line"),
+    ("reuse 3", "there's already a 'reuse' line"),
+    ("demand -1 at 0,0", "expected a number from 0 to 1000000000, but found '-1'"),
+    ("demand 1 0,0", "expected 'at', but found '0,0'"),
+    ("demand 1 at", "expected {cell}, but the line ends"),
+    ("demand 1 at 0, 0", "expected {cell}, but found '0,'"),
+    ("demand 1 at 0,1000000001", "expected {cell}, but found '0,1000000001'"),
+    ("demand 1 at 0,-1000000000 radius 1", "this area reaches a coordinate beyond 1000000000"),
+    ("forbid at 0,0", "expected a channel or a range such as 3-5, but found 'at'"),
+    ("forbid 5-3 at 0,0", "expected a channel or a range such as 3-5, but found '5-3'"),
+    ("forbid 8-10 at 0,0", "there's no channel 10: the last one is 9"),
+    ("forbid 1 at 5,5 radius 1", "no cell there is on the map"),
+    ("pin 0 at 0,0", "expected a channel, but found '0'"),
+    ("pin 1 0,0", "expected 'at' or a channel, but found '0,0'"),
+    ("pin 1 at 0,0 radius 1", "expected the end of the line, but found 'radius'"),
+  ] {
+    expect complaint(start + line) == "line 4: {message}"
+  }
+}
+
+expect complaint("reuse 0") == "line 1: expected a number from 1 to 1000000000, but found '0'"
+
+test "damaged text is read or refused, with no panic" (position: u16, new_byte: u8?) {
+  var input = copy "{start}forbid 2 5-7 at 1,0 to 2,-1\npin 4 9 at -1,0 # note\n".bytes
+  index = Int(position) % input.size
+  if new_byte is some(byte) { input[index] = byte } else { input.truncate(index) }
+  _ = complaint(input.utf8_lossy())
+}

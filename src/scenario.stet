@@ -1,0 +1,29 @@
+// What the user asks for: the cells, their demand and the rules about channels.
+import ./hex { Cell, Count, Positive }
+
+pub type Channel = Positive
+
+// The channels from `first` to `last`, including both.
+pub data Span { first: Channel, last: Channel }
+
+pub data Need { demand: Count, forbidden: List<Span> = [] }
+
+pub fn Need.forbids(self, channel: Channel) -> Bool {
+  @forbidden.any(span => span.first <= channel <= span.last)
+}
+
+pub data Pin { cell: Cell, channel: Channel, line_number: Int }
+
+pub data Scenario {
+  channel_count: Positive,  // The channels are numbered from 1.
+  reuse: Positive,          // Cells that share a channel are at least this many steps apart.
+  needs: Map<Cell, Need>,   // This has every cell on the map.
+  pins: List<Pin> = [],
+}
+
+// Something that's wrong with a scenario. It has no line number if no one line is to blame.
+pub data Mistake { line_number: Int?, message: Text }
+
+pub fn Mistake.describe(self) -> Text {
+  if @line_number is some(number) { "line {number}: {@message}" } else { @message }
+}
