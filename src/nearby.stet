@@ -1,0 +1,78 @@
+// A set of cells that can quickly say which of them are close to a given cell.
+import ./hex { Cell, steps }
+
+pub type Reach = Int where it >= 1
+
+// The grid is cut into tiles that are `reach` cells on a side. So whatever is closer than that to a
+// cell is in its tile or in one of the eight around it.
+data Tile { column: Int, row: Int }
+
+// The middle tile is first, since it's the likeliest to end a search.
+const shifts = [(0, 0), (-1, 0), (0, -1), (1, 0), (0, 1), (-1, 1), (1, -1), (-1, -1), (1, 1)]
+
+fn tile_of(cell: Cell, reach: Reach) -> Tile {
+  Tile { column: cell.q.floor_div(reach), row: cell.r.floor_div(reach) }
+}
+
+fn Tile.shifted(self, shift: (Int, Int)) -> Tile {
+  Tile { column: @column + shift.0, row: @row + shift.1 }
+}
+
+proof fn close_numbers_divide_alike(a: Int, b: Int, reach: Reach) {
+  require -reach < a - b < reach
+  claim -1 <= a.floor_div(reach) - b.floor_div(reach) <= 1
+}
+
+proof fn close_cells_are_a_shift_apart(cell: Cell, other: Cell, reach: Reach) {
+  claim if steps(cell, other) < reach {
+    any shift in shifts { tile_of(cell, reach).shifted(shift) == tile_of(other, reach) }
+  }
+
+  if steps(cell, other) < reach {
+    close_numbers_divide_alike(cell.q, other.q, reach)
+    close_numbers_divide_alike(cell.r, other.r, reach)
+  }
+}
+
+pub type Nearby { pub readonly reach: Reach, tiles: Map<Tile, List<Cell>> }
+  claim every tile, cells in @tiles {
+    every cell in cells { tile_of(cell, @reach) == tile }
+  }
+
+pub spec fn Nearby.has(self, cell: Cell) -> Bool {
+  @tiles.get(tile_of(cell, @reach)) is some(cells) and cells.has(cell)
+}
+
+pub fn Nearby.new(reach: Reach) -> Nearby {
+  claim result.reach == reach
+  claim every cell: Cell { not result.has(cell) }
+
+  Nearby { reach, tiles: Map() }
+}
+
+pub fn Nearby.add(edit self, cell: Cell) {
+  claim every other: Cell { @has(other) == (other == cell or (old self).has(other)) }
+
+  @tiles.get_or_insert(tile_of(cell, @reach), []).push(cell)
+}
+
+// Says whether any cell of the set is fewer than `reach` steps from this one.
+pub fn Nearby.has_close(self, cell: Cell) -> Bool {
+  claim result == any other: Cell { @has(other) and steps(cell, other) < @reach }
+
+  home = tile_of(cell, @reach)
+  for done, shift in shifts {
+    invariant every other: Cell {
+      if @has(other) and steps(cell, other) < @reach {
+        any later in shifts[done..] { home.shifted(later) == tile_of(other, @reach) }
+      }
+    } by {
+      close_cells_are_a_shift_apart(cell, other, @reach)
+    }
+
+    cells = @tiles.get(home.shifted(shift)) else continue
+    if cells.any(other => steps(cell, other) < @reach) { return true }
+  }
+
+  false
+}

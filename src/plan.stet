@@ -1,0 +1,121 @@
+// A plan, and the rules that it keeps. Only this module can change one, so the code that chooses
+// channels can be as clever as it likes and still can't break a rule.
+import ./hex { Cell, steps }
+import ./nearby { Nearby }
+import ./scenario { Channel, Mistake, Pin, Scenario }
+
+pub type Plan {
+  pub readonly scenario: Scenario,
+  held: Map<Cell, List<Channel>> = Map(),
+  users: Map<Channel, Nearby> = Map(),  // This is `held` again, by channel.
+  pub readonly pinned: Set<(Cell, Channel)> = Set(),
+}
+  // Two cells closer than the reuse distance never share a channel.
+  claim every a: Cell, b: Cell, channel: Channel {
+    if a != b and @holds(a, channel) and @holds(b, channel) { steps(a, b) >= @scenario.reuse }
+  }
+
+  // Only a channel that exists is assigned, to a cell on the map that doesn't forbid it.
+  claim every cell: Cell, channel: Channel {
+    if @holds(cell, channel) {
+      channel <= @scenario.channel_count
+        and @scenario.needs.get(cell) is some(need)
+        and every span in need.forbidden { channel < span.first or channel > span.last }
+    }
+  }
+
+  // A pinned channel stays in its cell.
+  claim every cell: Cell, channel: Channel {
+    if @pinned.has((cell, channel)) { @holds(cell, channel) }
+  }
+
+  // No cell has more than its demand, or has a channel twice.
+  claim every cell, channels in @held {
+    @scenario.needs.get(cell) is some(need) and channels.size <= need.demand
+  }
+  claim every _, channels in @held {
+    every channel in channels { channels.count(other => other == channel) == 1 }
+  }
+
+  claim every _, users in @users { users.reach == @scenario.reuse }
+  claim every cell: Cell, channel: Channel {
+    @holds(cell, channel) == (@users.get(channel) is some(users) and users.has(cell))
+  }
+
+pub fn Plan.holds(self, cell: Cell, channel: Channel) -> Bool {
+  @held.get(cell) is some(channels) and channels.has(channel)
+}
+
+// Returns a cell's channels, in the order that they were assigned.
+pub fn Plan.channels(self, cell: Cell) -> [Channel] {
+  claim every channel: Channel { result.has(channel) == @holds(cell, channel) }
+
+  if @held.get(cell) is some(channels) { channels[..] } else { [] }
+}
+
+// Returns how many more channels a cell needs. A cell that's off the map needs none.
+pub fn Plan.unmet(self, cell: Cell) -> Int {
+  claim result >= 0
+  claim if @scenario.needs.get(cell) is some(need) { @channels(cell).size + result == need.demand }
+
+  need = @scenario.needs.get(cell) else return 0
+  need.demand - @channels(cell).size
+}
+
+pub table Refusal | reason: Str {
+  off_the_map     | "that cell isn't on the map"
+  no_such_channel | "there's no such channel"
+  forbidden       | "that cell forbids it"
+  demand_met      | "that would be more than the cell's demand"
+  too_close       | "it's also pinned closer than the reuse distance"
+}
+
+// Returns the reason that a cell can't be given a channel, if there is one.
+pub fn Plan.refusal(self, cell: Cell, channel: Channel) -> Refusal? {
+  need = @scenario.needs.get(cell) else return :off_the_map
+  if channel > @scenario.channel_count { return :no_such_channel }
+  if need.forbids(channel) { return :forbidden }
+  if @users.get(channel) is some(users) and users.has_close(cell) { return :too_close }
+  if @unmet(cell) == 0 { return :demand_met }
+  none
+}
+
+// Gives a cell a channel, or returns false if that would break a rule.
+pub fn Plan.assign(edit self, cell: Cell, channel: Channel) -> ignorable Bool {
+  claim result == ((old self).refusal(cell, channel) is none)
+  claim every other: Cell, any_channel: Channel {
+    @holds(other, any_channel)
+      == ((old self).holds(other, any_channel)
+        or (result and other == cell and any_channel == channel))
+  }
+
+  if @refusal(cell, channel) is not none { return false }
+  @held.get_or_insert(cell, []).push(channel)
+  @users.get_or_insert(channel, Nearby(@scenario.reuse)).add(cell)
+  true
+}
+
+fn Plan.pin(edit self, pin: Pin) {
+  if not @holds(pin.cell, pin.channel) {
+    if @refusal(pin.cell, pin.channel) is some(refusal) {
+      message = "can't pin channel {pin.channel} at {pin.cell}: {refusal.reason}"
+      fail Mistake { line_number: pin.line_number, message }
+    }
+
+    @assign(pin.cell, pin.channel)
+  }
+
+  @pinned.add((pin.cell, pin.channel))
+}
+
+// Starts a plan that has just the pinned channels. It fails if they break a rule.
+pub fn Plan.new(scenario: Scenario) -> Plan {
+  claim if succeeds { identical(result.scenario, scenario) }
+  claim if succeeds {
+    every pin in scenario.pins { result.pinned.has((pin.cell, pin.channel)) }
+  }
+
+  var plan = Plan { scenario }
+  for pin in scenario.pins { plan.pin(pin) }
+  plan
+}

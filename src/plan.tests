@@ -1,0 +1,52 @@
+import ./hex
+import ./parse { parse }
+
+const setting = "channels 4\nreuse 3\ndemand 2 at 0,0 radius 3\nforbid 2-3 at 1,1\n"
+
+fn at(q: hex.Coordinate, r: hex.Coordinate) -> Cell { Cell { q, r } }
+
+test "a channel is reused at the reuse distance, and no closer" {
+  var plan = Plan(parse(setting))
+  expect plan.assign(at(0, 0), 1)
+  for cell in [at(0, 0), at(1, 0), at(1, 1), at(2, -2), at(-2, 1)] {
+    expect plan.refusal(cell, 1) == :too_close
+  }
+
+  for cell in [at(3, 0), at(2, 1), at(-3, 3), at(-1, -2)] { expect plan.refusal(cell, 1) is none }
+}
+
+test "a cell takes only channels that it may use, up to its demand" {
+  var plan = Plan(parse(setting))
+  expect not plan.assign(at(1, 1), each(2, 3, 5))
+  expect plan.assign(at(1, 1), 4) and plan.unmet(at(1, 1)) == 1
+  expect plan.assign(at(0, 0), 3) and plan.assign(at(0, 0), 1) and not plan.assign(at(0, 0), 2)
+  expect plan.channels(at(0, 0)) == [3, 1] and plan.unmet(at(0, 0)) == 0
+}
+
+test "a plan starts with its pins, and a repeated pin counts once" {
+  plan = Plan(parse(setting + "pin 4 1 at 0,0\npin 4 at 0,0\npin 4 at 3,0"))
+  expect plan.channels(at(0, 0)) == [4, 1] and plan.channels(at(3, 0)) == [4]
+}
+
+test "pins that break a rule are refused" {
+  for (pins, message) in [
+    ("pin 1 at 4,0", "line 5: can't pin channel 1 at 4,0: that cell isn't on the map"),
+    ("pin 5 at 0,0", "line 5: can't pin channel 5 at 0,0: there's no such channel"),
+    ("pin 3 at 1,1", "line 5: can't pin channel 3 at 1,1: that cell forbids it"),
+    (
+      "pin 1 2 3 at 0,0",
+      "line 5: can't pin channel 3 at 0,0: that would be more than the cell's demand",
+    ),
+    (
+      "pin 1 at 0,0\npin 1 at 1,1",
+      "line 6: can't pin channel 1 at 1,1: it's also pinned closer than the reuse distance",
+    ),
+  ] {
+    _ = Plan(parse(setting + pins)) catch mistake {
+      expect mistake.describe() == message
+      continue
+    }
+
+    panic("{pins} was accepted")
+  }
+}
