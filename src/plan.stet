@@ -62,6 +62,16 @@ pub fn Plan.unmet(self, cell: Cell) -> Int {
   need.demand - @channels(cell).size
 }
 
+// Says whether a channel is unused in a cell and in all that are closer than the reuse distance.
+pub fn Plan.is_clear(self, cell: Cell, channel: Channel) -> Bool {
+  claim result == every other: Cell {
+    if @holds(other, channel) { steps(cell, other) >= @scenario.reuse }
+  }
+
+  users = @users.get(channel) else return true
+  not users.has_close(cell)
+}
+
 pub table Refusal | reason: Str {
   off_the_map     | "that cell isn't on the map"
   no_such_channel | "there's no such channel"
@@ -75,7 +85,7 @@ pub fn Plan.refusal(self, cell: Cell, channel: Channel) -> Refusal? {
   need = @scenario.needs.get(cell) else return :off_the_map
   if channel > @scenario.channel_count { return :no_such_channel }
   if need.forbids(channel) { return :forbidden }
-  if @users.get(channel) is some(users) and users.has_close(cell) { return :too_close }
+  if not @is_clear(cell, channel) { return :too_close }
   if @unmet(cell) == 0 { return :demand_met }
   none
 }

@@ -8,9 +8,11 @@ pub data Span { first: Channel, last: Channel }
 
 pub data Need { demand: Count, forbidden: List<Span> = [] }
 
-pub fn Need.forbids(self, channel: Channel) -> Bool {
-  @forbidden.any(span => span.first <= channel <= span.last)
+pub fn Need.ban_on(self, channel: Channel) -> Span? {
+  @forbidden.first_where(span => span.first <= channel <= span.last)
 }
+
+pub fn Need.forbids(self, channel: Channel) -> Bool { @ban_on(channel) is not none }
 
 pub data Pin { cell: Cell, channel: Channel, line_number: Int }
 

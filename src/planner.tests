@@ -1,0 +1,78 @@
+import ./hex { Cell }
+import ./parse { parse }
+
+type Small = Int where -4 <= it <= 4
+type Few = Int where 0 <= it <= 4
+type SmallChannel = Int where 1 <= it <= 12
+type SmallReuse = Int where 1 <= it <= 5
+
+type Statement =
+  | demand(Few, Small, Small, radius: Few)
+  | forbid(SmallChannel, Small, Small, radius: Few)
+  | pin(SmallChannel, Small, Small)
+
+fn distance(a: Cell, b: Cell) -> Int {
+  ((a.q - b.q).abs() + (a.r - b.r).abs() + (a.q + a.r - b.q - b.r).abs()) / 2
+}
+
+// Writes a scenario from the statements, and leaves out those that would be refused.
+fn scenario_of(
+  channel_count: SmallChannel,
+  reuse: SmallReuse,
+  statements: [Statement],
+) -> Scenario {
+  var text = "channels {channel_count}\nreuse {reuse}\ndemand 1 at 0,0 radius 3\n"
+  for statement in statements {
+    line = match statement {
+      :demand(demand, q, r, radius) => "demand {demand} at {q},{r} radius {radius}\n"
+      :forbid(channel, q, r, radius) => "forbid {channel} at {q},{r} radius {radius}\n"
+      :pin(channel, q, r) => "pin {channel} at {q},{r}\n"
+    }
+
+    _ = Plan(parse(text + line)) catch _ { continue }
+    text += line
+  }
+
+  parse(text)
+}
+
+test "every rule holds, and no cell is short of a channel that it could take" (
+  channel_count: SmallChannel,
+  reuse: SmallReuse,
+  statements: List<Statement>,
+) {
+  scenario = scenario_of(channel_count, reuse, statements)
+  plan = solve(scenario)
+  cells = scenario.needs.keys()
+  expect scenario.pins.all(pin => plan.channels(pin.cell).has(pin.channel))
+  for cell, need in scenario.needs {
+    held = plan.channels(cell)
+    close = cells.filter(other => other != cell and distance(cell, other) < reuse)
+    allowed = List.filled_by(channel_count, index => index + 1).filter(channel => {
+      need.forbidden.all(span => channel < span.first or channel > span.last)
+        and close.all(other => not plan.channels(other).has(channel))
+    })
+
+    expect held.all(channel => allowed.has(channel)) and Set.of(held).size == held.size
+    expect held.size == min(need.demand, allowed.size)
+    expect held.size + plan.unmet(cell) == need.demand
+  }
+}
+
+// Returns each cell's channels, with the cells in order of q and then r.
+fn outcome(text: Str) -> Text {
+  plan = solve(parse(text))
+  "{plan.scenario.needs.keys().sorted().map(cell => plan.channels(cell).sorted())}"
+}
+
+test "a busy cell doesn't starve its neighbor" {
+  expect outcome("channels 3\nreuse 2\ndemand 9 at 0,0\ndemand 1 at 1,0") == "[[1, 3], [2]]"
+}
+
+test "the largest numbers take no longer than small ones" {
+  far = "demand 1 at -1000000000,-1000000000\ndemand 1 at 1000000000,1000000000"
+  expect outcome("channels 1000000000\nreuse 1000000000\n{far}") == "[[1], [1]]"
+  expect outcome("channels 2\nreuse 1\ndemand 1000000000 at 0,0") == "[[1, 2]]"
+  expect outcome("channels 1000000000\nreuse 2\ndemand 2 at 0,0\nforbid 1-999999999 at 0,0")
+    == "[[1000000000]]"
+}
