@@ -34,8 +34,8 @@ fn main() -> u8 {
   options = cli.read<Options>("hexplan") catch e { return cli.report(e) }
   input = read_input(options.file) catch e { return complain(2, "{e}") }
   text = input.utf8() else return complain(1, "the scenario isn't UTF-8 text")
-  plan = planner.solve(parse(text)) catch mistake { return complain(1, mistake.describe()) }
-  io.with_stdout(print => print(report(plan))) catch e {
+  solution = planner.solve(parse(text)) catch mistake { return complain(1, mistake.describe()) }
+  io.with_stdout(print => print(report(solution))) catch e {
     return complain(3, "the output is incomplete: {e.text()}")
   }
 

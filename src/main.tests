@@ -16,16 +16,21 @@ test "prints the plan for a file, or for standard input" with scenarios {
     4 cells, 3 channels, reuse distance 2
     Demand 6 = 5 assigned + 1 unmet
 
-    Map (* pinned)
+    Pattern: repeats along 2,0 and 0,2 in 4 groups
+    group of  cells  channels
+    0,0           2  2
+    1,0           2  1
+
+    Map (* pinned, + patched in)
     cell  demand  assigned  unmet  channels
     0,0        1         1      0  2*
-    1,0        3         2      1  1 3
+    1,0        3         2      1  1 3+
     2,0        1         1      0  2
     3,0        1         1      0  1
 
     Unmet demand
     cell  demand  assigned  unmet  channels
-    1,0        3         2      1  1 3
+    1,0        3         2      1  1 3+
 
     """
 

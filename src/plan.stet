@@ -62,6 +62,8 @@ pub fn Plan.unmet(self, cell: Cell) -> Int {
   need.demand - @channels(cell).size
 }
 
+pub fn Plan.total_unmet(self) -> Int { @scenario.needs.keys().sum(cell => @unmet(cell)) }
+
 // Says whether a channel is unused in a cell and in all that are closer than the reuse distance.
 pub fn Plan.is_clear(self, cell: Cell, channel: Channel) -> Bool {
   claim result == every other: Cell {

@@ -1,17 +1,43 @@
-// Makes a plan for a scenario.
+// Makes a plan for a scenario: the pins first, then a repeating pattern, and then patches.
+import ./lattice { Lattice, candidates }
 import ./patch
+import ./pattern { Pattern }
 import ./plan { Plan }
 import ./scenario { Scenario }
 
-// This fails only if the pins break a rule.
-pub fn solve(scenario: Scenario) -> Plan {
-  // Plan's own claims give the other rules, once it's known to be a plan for this scenario.
-  claim if succeeds { identical(result.scenario, scenario) }
-  claim if succeeds {
-    every pin in scenario.pins { result.holds(pin.cell, pin.channel) }
+pub data Solution { pattern: Pattern, plan: Plan }
+
+// Plan's own claims give the other rules, once it's known to be a plan for this scenario.
+spec fn is_plan_for(plan: Plan, scenario: Scenario) -> Bool {
+  identical(plan.scenario, scenario)
+    and every pin in scenario.pins { plan.holds(pin.cell, pin.channel) }
+}
+
+fn solve_with(scenario: Scenario, lattice: Lattice) -> Solution {
+  claim if succeeds { is_plan_for(result.plan, scenario) }
+
+  var plan = Plan(scenario), pattern = Pattern(lattice, scenario)
+  pattern.lay(edit plan)
+
+  // The cells of a group don't get in each other's way, so in this order patches pack tightly too.
+  patch.fill(edit plan, pattern.cells())
+  Solution { pattern, plan }
+}
+
+// Returns the plan that leaves the least unmet, of those from each lattice. It fails only if the
+// pins break a rule.
+pub fn solve(scenario: Scenario) -> Solution {
+  claim if succeeds { is_plan_for(result.plan, scenario) }
+
+  lattices = candidates(scenario.reuse)
+  var best = solve_with(scenario, lattices[0])
+  for lattice in lattices[1..] {
+    invariant is_plan_for(best.plan, scenario)
+
+    if best.plan.total_unmet() == 0 { break }
+    other = solve_with(scenario, lattice)
+    if other.plan.total_unmet() < best.plan.total_unmet() { best = other }
   }
 
-  var plan = Plan(scenario)
-  patch.fill(edit plan, scenario.needs.keys().sorted())
-  plan
+  best
 }

@@ -42,7 +42,7 @@ test "every rule holds, and no cell is short of a channel that it could take" (
   statements: List<Statement>,
 ) {
   scenario = scenario_of(channel_count, reuse, statements)
-  plan = solve(scenario)
+  plan = solve(scenario).plan
   cells = scenario.needs.keys()
   expect scenario.pins.all(pin => plan.channels(pin.cell).has(pin.channel))
   for cell, need in scenario.needs {
@@ -61,7 +61,7 @@ test "every rule holds, and no cell is short of a channel that it could take" (
 
 // Returns each cell's channels, with the cells in order of q and then r.
 fn outcome(text: Str) -> Text {
-  plan = solve(parse(text))
+  plan = solve(parse(text)).plan
   "{plan.scenario.needs.keys().sorted().map(cell => plan.channels(cell).sorted())}"
 }
 
@@ -75,4 +75,32 @@ test "the largest numbers take no longer than small ones" {
   expect outcome("channels 2\nreuse 1\ndemand 1000000000 at 0,0") == "[[1, 2]]"
   expect outcome("channels 1000000000\nreuse 2\ndemand 2 at 0,0\nforbid 1-999999999 at 0,0")
     == "[[1000000000]]"
+}
+
+test "a channel for each group and each unit of the highest demand is always enough" (
+  areas: List<(Few, Small, Small, Few)>,
+) {
+  (reuse, groups) = each((1, 1), (2, 3), (3, 7), (4, 12))
+  var text = "reuse {reuse}\ndemand 1 at 0,0 radius 5\n", highest = 1
+  for (demand, q, r, radius) in areas {
+    text += "demand {demand} at {q},{r} radius {radius}\n"
+    highest = max(highest, demand)
+  }
+
+  expect solve(parse("{text}channels {groups * highest}")).plan.total_unmet() == 0
+}
+
+test "finds the lattice that suits the pins, or a narrow map" {
+  map = each(
+    "channels 7\ndemand 1 at 0,0 radius 5\npin 3 at 0,0\npin 3 at 2,1",
+    "channels 7\ndemand 1 at 0,0 radius 5\npin 3 at 0,0\npin 3 at 1,2",
+    "channels 3\ndemand 1 at 0,0 to 40,0",
+  )
+  expect solve(parse("reuse 3\n{map}")).plan.total_unmet() == 0
+}
+
+test "the order of the cells in the scenario makes no difference" {
+  setting = "channels 4\nreuse 3\n"
+  expect outcome(setting + "demand 2 at 0,0 radius 1\ndemand 2 at 3,0 radius 1")
+    == outcome(setting + "demand 2 at 3,0 radius 1\ndemand 2 at 0,0 radius 1")
 }

@@ -1,7 +1,9 @@
 // Puts a plan into words and tables.
 import unicode
 import ./hex { Cell }
+import ./pattern { Pattern }
 import ./plan { Plan }
+import ./planner { Solution }
 import ./scenario { Channel }
 
 // How one cell fared. Everything that's printed about a cell comes from this.
@@ -21,10 +23,17 @@ fn outcome_of(plan: Plan, cell: Cell) -> Outcome {
   }
 }
 
-fn labels(plan: Plan, outcome: Outcome) -> List<Text> {
-  outcome.channels.map(channel => {
-    if plan.pinned.has((outcome.cell, channel)) { "{channel}*" } else { "{channel}" }
-  })
+fn mark(solution: Solution, cell: Cell, channel: Channel) -> Str {
+  if solution.plan.pinned.has((cell, channel)) { return "*" }
+  if solution.pattern.gives(cell, channel) { "" } else { "+" }
+}
+
+fn labels(solution: Solution, outcome: Outcome) -> List<Text> {
+  outcome.channels.map(channel => "{channel}{mark(solution, outcome.cell, channel)}")
+}
+
+fn spaced(words: [Text]) -> Text {
+  if words.is_empty() { "-" } else { words.join(" ") }
 }
 
 fn summary(plan: Plan, outcomes: [Outcome]) -> Text {
@@ -37,7 +46,19 @@ fn summary(plan: Plan, outcomes: [Outcome]) -> Text {
     + "Demand {demand} = {assigned} assigned + {unmet} unmet\n"
 }
 
-fn cell_table(plan: Plan, outcomes: [Outcome]) -> Text {
+fn pattern_section(pattern: Pattern) -> Text {
+  lattice = pattern.lattice
+  var rows: List<List<Text>> = [["group of", "cells", "channels"]]
+  for _, group in pattern.groups {
+    channels = group.channels.sorted().map(channel => "{channel}")
+    rows.push(["{group.cells[0]}", "{group.cells.size}", spaced(channels)])
+  }
+
+  "Pattern: repeats along {lattice.u} and {lattice.v} in {lattice.group_count().with_noun("group")}\n"
+    + unicode.format_table(rows, [:left, :right])
+}
+
+fn cell_table(solution: Solution, outcomes: [Outcome]) -> Text {
   var rows: List<List<Text>> = [["cell", "demand", "assigned", "unmet", "channels"]]
   for outcome in outcomes {
     rows.push([
@@ -45,24 +66,30 @@ fn cell_table(plan: Plan, outcomes: [Outcome]) -> Text {
       "{outcome.demand}",
       "{outcome.channels.size}",
       "{outcome.unmet}",
-      if outcome.channels.is_empty() { "-" } else { labels(plan, outcome).join(" ") },
+      spaced(labels(solution, outcome)),
     ])
   }
 
   unicode.format_table(rows, [:left, :right, :right, :right])
 }
 
-fn unmet_section(plan: Plan, outcomes: [Outcome]) -> Text {
+fn unmet_section(solution: Solution, outcomes: [Outcome]) -> Text {
   short = outcomes.filter(outcome => outcome.unmet > 0)
-  if short.is_empty() { "Unmet demand: none\n" } else { "Unmet demand\n{cell_table(plan, short)}" }
+  if short.is_empty() {
+    "Unmet demand: none\n"
+  } else {
+    "Unmet demand\n{cell_table(solution, short)}"
+  }
 }
 
-pub fn report(plan: Plan) -> Text {
+pub fn report(solution: Solution) -> Text {
+  plan = solution.plan
   outcomes = plan.scenario.needs.keys().sorted().map(cell => outcome_of(plan, cell))
   sections: List<Text> = [
     summary(plan, outcomes),
-    "Map (* pinned)\n{cell_table(plan, outcomes)}",
-    unmet_section(plan, outcomes),
+    pattern_section(solution.pattern),
+    "Map (* pinned, + patched in)\n{cell_table(solution, outcomes)}",
+    unmet_section(solution, outcomes),
   ]
 
   sections.join("\n")

@@ -1,0 +1,139 @@
+// The repeating assignment: each group of a lattice is dealt channels of its own.
+import graph
+import ./hex { Cell, steps }
+import ./lattice { GroupId, Lattice }
+import ./plan { Plan }
+import ./scenario { Channel, Scenario }
+
+// The cells of the map that repeat one another, and the channels that they were dealt.
+pub data Group { cells: List<Cell>, channels: List<Channel> = [] }
+
+pub data Pattern { lattice: Lattice, groups: Map<GroupId, Group> }
+
+// Returns a pattern with no channels yet. It's the same for any order of the scenario's lines, and
+// lists cells and groups from 0,0 outward.
+pub fn Pattern.new(lattice: Lattice, scenario: Scenario) -> Pattern {
+  var groups = Map<GroupId, Group>()
+  for cell in scenario.needs.keys().sorted_by(cell => (steps(Cell { q: 0, r: 0 }, cell), cell)) {
+    groups.get_or_insert(lattice.group_of(cell), Group { cells: [] }).cells.push(cell)
+  }
+
+  Pattern { lattice, groups }
+}
+
+// Returns every cell, a group at a time.
+pub fn Pattern.cells(self) -> List<Cell> { @groups.values().flat_map(group => group.cells) }
+
+pub fn Pattern.gives(self, cell: Cell, channel: Channel) -> Bool {
+  @groups.get(@lattice.group_of(cell)) is some(group) and group.channels.has(channel)
+}
+
+// Returns the median demand of the cells that have any. The pattern covers this much.
+fn usual_demand(scenario: Scenario) -> Int {
+  demands = scenario.needs.map((_, need) => need.demand).filter(demand => demand > 0).sorted()
+  if demands.is_empty() { 0 } else { demands[(demands.size - 1) / 2] }
+}
+
+// A group's place in the queue for its first channel, its second, and so on.
+data Slot { group: GroupId, layer: Int, takers: Int }
+
+// Returns at most one slot for each channel. Every group gets one before any gets a second, and if
+// the channels run out, they go to the groups where most cells want them.
+fn slots_of(pattern: Pattern, scenario: Scenario) -> List<Slot> {
+  var slots = List<Slot>()
+  for layer in 1..=usual_demand(scenario) {
+    if slots.size >= scenario.channel_count { break }
+    wanted = pattern.groups.map((id, group) => {
+      takers = group.cells.count(cell => scenario.needs[cell].demand >= layer)
+      Slot { group: id, layer, takers }
+    })
+
+    slots.append(wanted.filter(slot => slot.takers > 0).sorted_by(slot => -slot.takers))
+  }
+
+  slots.truncate(scenario.channel_count)
+  slots
+}
+
+// Says how badly each channel of the pool suits a group: 2 for each cell that a ban or a pin keeps
+// from having it, and 1 unless it's pinned in the group already.
+fn misfits(plan: Plan, group: Group, pool: [Channel], pinned: Set<Channel>) -> List<Int> {
+  needs = group.cells
+    .map(cell => (cell, plan.scenario.needs[cell]))
+    .filter(((_, need)) => need.demand > 0)
+  pool.map(channel => {
+    is_pinned = pinned.has(channel)
+    left_out = needs.count(((cell, need)) => {
+      need.forbids(channel)
+        or (is_pinned and not plan.holds(cell, channel) and not plan.is_clear(cell, channel))
+    })
+
+    is_at_home = is_pinned and group.cells.any(cell => plan.holds(cell, channel))
+    2 * left_out + Int(not is_at_home)
+  })
+}
+
+// Returns a different channel of the pool for each slot, with the least misfit in all.
+fn match_up(plan: Plan, pattern: Pattern, slots: [Slot], pool: [Channel]) -> List<Channel> {
+  pinned = Set.of(plan.scenario.pins.map(pin => pin.channel))
+  var by_group = Map<GroupId, List<Int>>(), costs = List<u32>()
+  for slot in slots {
+    row = by_group.get_or_insert_by(
+      slot.group,
+      () => misfits(plan, pattern.groups[slot.group], pool, pinned),
+    )
+    weight = if slot.layer == 1 { 2 } else { 1 }  // A cell's first channel matters most.
+    for misfit in row { costs.push(u32(weight * misfit)) }
+  }
+
+  var columns = graph.min_cost_assignment(slots.size, pool.size, costs)
+    .map(column => Int(column else panic("the pool has a channel for every slot")))
+  prefer_low_columns(edit columns, pool.size, (row, column) => costs[row * pool.size + column])
+  columns.map(column => pool[column])
+}
+
+// The matching settles ties anyhow, but a map is easier to read with low channels, dealt in order.
+// So each row in turn trades for the lowest column that adds no cost.
+fn prefer_low_columns(edit columns: List<Int>, column_count: Size, cost: fn(Int, Int) -> Int) {
+  var owners = List<Int?>.filled(column_count, none)
+  for row, column in columns { owners[column] = row }
+  for row in 0..columns.size {
+    had = columns[row]
+    for lower in 0..had {
+      owner = owners[lower]
+      if owner is some(earlier) and earlier < row { continue }
+      owners_cost = if owner is some(other) { cost(other, had) - cost(other, lower) } else { 0 }
+      if cost(row, lower) - cost(row, had) + owners_cost > 0 { continue }
+
+      if owner is some(other) { columns[other] = had }
+      columns[row] = lower
+      owners.swap(had, lower)
+      break
+    }
+  }
+}
+
+// Matching takes cubic time, so a very long queue is dealt in batches, each from a pool of the
+// lowest channels that are left.
+const batch_size = 512
+const pool_size = 2 * batch_size
+
+// Deals channels to the groups, and assigns each to every cell of its group that can take it.
+pub fn Pattern.lay(edit self, edit plan: Plan) {
+  var pool = List<Channel>(), next = 1
+  for batch in slots_of(self, plan.scenario).chunks(batch_size) {
+    while pool.size < pool_size and next <= plan.scenario.channel_count {
+      pool.push(next)
+      next += 1
+    }
+
+    dealt = match_up(plan, self, batch, pool)
+    pool.retain(channel => not dealt.has(channel))
+    for index, slot in batch {
+      edit group = @groups[slot.group]
+      channel = dealt[index]
+      for cell in group.cells { plan.assign(cell, channel) }
+      if group.cells.any(cell => plan.holds(cell, channel)) { group.channels.push(channel) }
+    }
+  }
+}

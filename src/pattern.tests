@@ -1,0 +1,61 @@
+import ./lattice { candidates }
+import ./parse { parse }
+
+const origin = Cell { q: 0, r: 0 }
+
+// Returns the plan as it is before any patching.
+fn laid(text: Str) -> Plan {
+  scenario = parse(text)
+  var plan = Plan(scenario), pattern = Pattern(candidates(scenario.reuse)[0], scenario)
+  pattern.lay(edit plan)
+  plan
+}
+
+test "meets an even demand with no channel to spare, and repeats along both vectors" {
+  (reuse, groups) = each((1, 1), (2, 3), (3, 7), (4, 12), (5, 19))
+  demand = each(1..=3)
+  plan = laid("channels {groups * demand}\nreuse {reuse}\ndemand {demand} at 0,0 radius 8")
+  expect plan.total_unmet() == 0
+  lattice = candidates(reuse)[0]
+  for cell, _ in plan.scenario.needs {
+    for vector in [lattice.u, lattice.v] {
+      repeat = Cell { q: cell.q + vector.q, r: cell.r + vector.r }
+      if plan.scenario.needs.has(repeat) { expect plan.channels(repeat) == plan.channels(cell) }
+    }
+  }
+}
+
+test "leaves busy cells to be patched, and uses the lowest channels" {
+  plan = laid("channels 30\nreuse 3\ndemand 1 at 0,0 radius 4\ndemand 3 at 1,1 radius 1")
+  expect plan.total_unmet() == 14
+  expect plan.scenario.needs.all((cell, _) => plan.channels(cell) is [channel] and channel <= 7)
+}
+
+test "fits around pins and bans" {
+  channel = each(1..=5)
+  plan = laid(
+    "channels 7\nreuse 3\ndemand 1 at 0,0 radius 5\npin {channel} at 2,0\npin 7 at -3,3\n"
+      + "forbid 1-5 at 0,0\nforbid 6-7 at 1,0"
+  )
+  expect plan.total_unmet() == 0 and plan.channels(origin) == [6]
+}
+
+test "a pinned channel is its group's, even with channels to spare" {
+  plan = laid("channels 20\nreuse 3\ndemand 1 at 0,0 radius 4\npin 15 at 2,1")
+  expect plan.channels(origin) == [15]
+}
+
+test "scarce channels go to the largest groups" {
+  // The middle cell is a group by itself, and the ring is two groups of three.
+  plan = laid("channels 2\nreuse 2\ndemand 1 at 0,0 radius 1")
+  expect plan.total_unmet() == 1 and plan.unmet(origin) == 1
+}
+
+test "channels that are banned everywhere don't leave one group with nothing" {
+  plan = laid("channels 6\nreuse 2\ndemand 2 at 0,0 radius 3\nforbid 1-2 at 0,0 radius 3")
+  expect plan.scenario.needs.all((cell, _) => plan.channels(cell).size >= 1)
+}
+
+test "deals more slots than fit in a batch" {
+  expect laid("channels 1200\nreuse 2\ndemand 400 at 0,0 radius 1").total_unmet() == 0
+}
