@@ -17,6 +17,7 @@ import ./report { report }
 //   demand 2 at -1,0 to 1,2     a later line replaces an earlier demand
 //   forbid 2 5-7 at 3,0         this cell can't use these
 //   pin 4 at 0,0                this cell has to have this one
+//   lattice 2,1 -1,3            repeat along these vectors (optional)
 data Options { file: cli.FileOrDash? }
 
 Options is cli.Cli { file as "FILE" }

@@ -1,5 +1,6 @@
 // Reads a scenario from its text. README.md describes the format.
 import ./hex { Area, Cell, Coordinate, Count, Positive, max_number }
+import ./lattice { Lattice, of_vectors }
 import ./scenario { Mistake, Need, Pin, Scenario, Span }
 
 // The words of one line, which are read from left to right.
@@ -79,13 +80,16 @@ fn Line.list_before_at<T: Plain>(edit self, what: Str, convert: fn(Str) -> T?) -
 
 type Ban { spans: List<Span>, area: Area, line_number: Int }
 
-// What the lines so far have said. Bans wait until the whole map is known.
+type GivenLattice { lattice: Lattice, line_number: Int }
+
+// What the lines so far have said. Bans and the lattice are checked once the rest is known.
 type Draft {
   channel_count: Positive? = none,
   reuse: Positive? = none,
   needs: Map<Cell, Need> = Map(),
   bans: List<Ban> = [],
   pins: List<Pin> = [],
+  given: GivenLattice? = none,
 }
 
 fn Draft.add(edit self, edit line: Line) {
@@ -95,6 +99,11 @@ fn Draft.add(edit self, edit line: Line) {
   } else if line.accept("reuse") {
     if @reuse is not none { fail line.mistake("there's already a 'reuse' line") }
     @reuse = line.positive()
+  } else if line.accept("lattice") {
+    if @given is not none { fail line.mistake("there's already a 'lattice' line") }
+    u = line.cell()
+    lattice = of_vectors(u, line.cell()) else fail line.mistake("these vectors lie on one line")
+    @given = GivenLattice { lattice, line_number: line.number }
   } else if line.accept("demand") {
     demand = line.count()
     if not line.accept("at") { fail line.expected("'at'") }
@@ -107,7 +116,7 @@ fn Draft.add(edit self, edit line: Line) {
     cell = line.cell()
     for channel in channels { @pins.push(Pin { cell, channel, line_number: line.number }) }
   } else {
-    fail line.expected("channels, reuse, demand, forbid or pin")
+    fail line.expected("channels, reuse, lattice, demand, forbid or pin")
   }
 
   if not line.is_done() { fail line.expected("the end of the line") }
@@ -134,6 +143,17 @@ fn apply_ban(edit scenario: Scenario, ban: Ban) {
   for cell in cells { scenario.needs[cell].forbidden.extend(ban.spans) }
 }
 
+fn apply_lattice(edit scenario: Scenario, given: GivenLattice) {
+  spacing = given.lattice.spacing()
+  if spacing < scenario.reuse {
+    message = "this lattice repeats after {spacing.with_noun("step")}, "
+      + "but the reuse distance is {scenario.reuse}"
+    fail Mistake { line_number: given.line_number, message }
+  }
+
+  scenario.lattice = given.lattice
+}
+
 fn missing(keyword: Str) -> Mistake {
   Mistake { line_number: none, message: "the scenario needs a '{keyword}' line" }
 }
@@ -146,7 +166,7 @@ pub fn parse(text: Str) -> Scenario {
     if not line.is_done() { draft.add(edit line) }
   }
 
-  Draft { channel_count, reuse, needs, bans, pins } = take draft
+  Draft { channel_count, reuse, needs, bans, pins, given } = take draft
   var scenario = Scenario {
     channel_count: channel_count else fail missing("channels"),
     reuse: reuse else fail missing("reuse"),
@@ -156,5 +176,6 @@ pub fn parse(text: Str) -> Scenario {
 
   if scenario.needs.is_empty() { fail missing("demand") }
   for ban in bans { apply_ban(edit scenario, ban) }
+  if given is some(lattice) { apply_lattice(edit scenario, lattice) }
   scenario
 }

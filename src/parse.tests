@@ -52,9 +52,12 @@ test "says which line is missing" {
 test "says what's wrong with a line" {
   cell = "a cell such as 2,-1, with neither number beyond 1000000000"
   for (line, message) in [
-    ("cell 0,0", "expected channels, reuse, demand, forbid or pin, but found 'cell'"),
+    ("cell 0,0", "expected channels, reuse, lattice, demand, forbid or pin, but found 'cell'"),
     ("channels 4", "there's already a 'channels' line"),
     ("reuse 3", "there's already a 'reuse' line"),
+    ("lattice 3,0 -6,0", "these vectors lie on one line"),
+    ("lattice 0,0 3,0", "these vectors lie on one line"),
+    ("lattice 9,1 10,2", "this lattice repeats after 2 steps, but the reuse distance is 3"),
     ("demand -1 at 0,0", "expected a number from 0 to 1000000000, but found '-1'"),
     ("demand 1 0,0", "expected 'at', but found '0,0'"),
     ("demand 1 at", "expected {cell}, but the line ends"),
@@ -73,6 +76,7 @@ test "says what's wrong with a line" {
   }
 }
 
+expect complaint("lattice 1,0 0,1\nlattice 1,0 0,1") == "line 2: there's already a 'lattice' line"
 expect complaint("reuse 0") == "line 1: expected a number from 1 to 1000000000, but found '0'"
 
 test "damaged text is read or refused, with no panic" (position: u16, new_byte: u8?) {

@@ -29,7 +29,12 @@ fn solve_with(scenario: Scenario, lattice: Lattice) -> Solution {
 pub fn solve(scenario: Scenario) -> Solution {
   claim if succeeds { is_plan_for(result.plan, scenario) }
 
-  lattices = candidates(scenario.reuse)
+  lattices: List<Lattice> = if scenario.lattice is some(given) {
+    [given]
+  } else {
+    candidates(scenario.reuse)
+  }
+
   var best = solve_with(scenario, lattices[0])
   for lattice in lattices[1..] {
     invariant is_plan_for(best.plan, scenario)

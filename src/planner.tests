@@ -104,3 +104,9 @@ test "the order of the cells in the scenario makes no difference" {
   expect outcome(setting + "demand 2 at 0,0 radius 1\ndemand 2 at 3,0 radius 1")
     == outcome(setting + "demand 2 at 3,0 radius 1\ndemand 2 at 0,0 radius 1")
 }
+
+test "a lattice that's given is used, even if another would do better" {
+  solution = solve(parse("channels 7\nreuse 3\nlattice 3,0 0,3\ndemand 1 at 0,0 radius 6"))
+  expect solution.pattern.lattice == Lattice { u: Cell { q: 3, r: 0 }, v: Cell { q: 0, r: 3 } }
+  expect solution.pattern.groups.size == 9 and solution.plan.total_unmet() > 0
+}

@@ -1,5 +1,6 @@
 // What the user asks for: the cells, their demand and the rules about channels.
 import ./hex { Cell, Count, Positive }
+import ./lattice { Lattice }
 
 pub type Channel = Positive
 
@@ -21,6 +22,7 @@ pub data Scenario {
   reuse: Positive,          // Cells that share a channel are at least this many steps apart.
   needs: Map<Cell, Need>,   // This has every cell on the map.
   pins: List<Pin> = [],
+  lattice: Lattice? = none,  // If this is none, the planner finds one.
 }
 
 // Something that's wrong with a scenario. It has no line number if no one line is to blame.
