@@ -56,7 +56,41 @@ pub fn Nearby.add(edit self, cell: Cell) {
   @tiles.get_or_insert(tile_of(cell, @reach), []).push(cell)
 }
 
-// Says whether any cell of the set is fewer than `reach` steps from this one.
+pub fn Nearby.remove(edit self, cell: Cell) {
+  claim every other: Cell { @has(other) == (other != cell and (old self).has(other)) }
+
+  edit cells = @tiles.get(tile_of(cell, @reach)) else return
+  cells.retain(other => other != cell)
+}
+
+// Returns the cells of the set that are fewer than `reach` steps from this one.
+pub fn Nearby.close_to(self, cell: Cell) -> List<Cell> {
+  claim every other: Cell {
+    result.has(other) == (@has(other) and steps(cell, other) < @reach)
+  }
+
+  home = tile_of(cell, @reach)
+  var found = List<Cell>()
+  for done, shift in shifts {
+    invariant every other in found { @has(other) and steps(cell, other) < @reach }
+    invariant every other: Cell {
+      if @has(other) and steps(cell, other) < @reach {
+        found.has(other)
+          or any later in shifts[done..] { home.shifted(later) == tile_of(other, @reach) }
+      }
+    } by {
+      close_cells_are_a_shift_apart(cell, other, @reach)
+    }
+
+    cells = @tiles.get(home.shifted(shift)) else continue
+    found.append(cells.filter(other => steps(cell, other) < @reach))
+  }
+
+  found
+}
+
+// Says whether any cell of the set is fewer than `reach` steps from this one. Planning asks
+// this far more often than anything else, so it stops early and builds no list.
 pub fn Nearby.has_close(self, cell: Cell) -> Bool {
   claim result == any other: Cell { @has(other) and steps(cell, other) < @reach }
 

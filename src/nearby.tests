@@ -3,14 +3,20 @@ type SmallReach = Int where 1 <= it <= 7
 
 test "agrees with looking at every cell" (
   places: List<(Small, Small)>,
+  removed: List<(Small, Small)>,
   from: (Small, Small),
   reach: SmallReach,
 ) {
-  cells = places.map(((q, r)) => Cell { q, r })
+  var cells = places.map(((q, r)) => Cell { q, r })
   var nearby = Nearby(reach)
   for cell in cells { nearby.add(cell) }
+  for (q, r) in removed + places.first_items(1) {
+    nearby.remove(Cell { q, r })
+    cells.retain(cell => cell != Cell { q, r })
+  }
 
   center = Cell { q: from.0, r: from.1 }
   close = cells.filter(cell => steps(center, cell) < reach)
   expect nearby.has_close(center) == (close.size > 0)
+  expect nearby.close_to(center).sorted() == close.sorted()
 }

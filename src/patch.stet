@@ -6,15 +6,10 @@ import ./scenario { Channel }
 // Returns the lowest channel from `start` on that a cell allows, and that's clear around it.
 fn first_free(plan: Plan, cell: Cell, start: Int) -> Channel? {
   need = plan.scenario.needs[cell]
-  var channel = start
+  var channel = need.first_allowed(start)
   while channel <= plan.scenario.channel_count {
-    if need.ban_on(channel) is some(ban) {
-      channel = ban.last + 1
-    } else if plan.is_clear(cell, channel) {
-      return channel
-    } else {
-      channel += 1
-    }
+    if plan.is_clear(cell, channel) { return channel }
+    channel = need.first_allowed(channel + 1)
   }
 
   none
@@ -25,7 +20,7 @@ type Waiting { cell: Cell, start: Int = 1 }
 
 // Gives out every free channel that's needed. Each round brings the cells up to one more channel,
 // so that a busy cell can't take the last one from a neighbor that has fewer.
-pub fn fill(edit plan: Plan, cells: [Cell]) {
+fn fill(edit plan: Plan, cells: [Cell]) {
   var queue = cells.filter(cell => plan.unmet(cell) > 0).map(cell => Waiting { cell })
   var level = 1
   while not queue.is_empty() {
@@ -42,5 +37,63 @@ pub fn fill(edit plan: Plan, cells: [Cell]) {
 
     queue = next_queue
     level += 1
+  }
+}
+
+// A cell, and the free channel that it would change to.
+type Move { cell: Cell, to: Channel }
+
+// Returns the moves that would clear a channel around a cell, if all that block it can move.
+// `stuck` remembers the cells that had nowhere to go, which on a crowded map is nearly all.
+fn moves_to_clear(plan: Plan, cell: Cell, channel: Channel, edit stuck: Set<Cell>) -> List<Move>? {
+  var moves = List<Move>()
+  for blocker in plan.blockers(cell, channel) {
+    if blocker == cell or stuck.has(blocker) or plan.pinned.has((blocker, channel)) { return none }
+    to = first_free(plan, blocker, 1) else {
+      stuck.add(blocker)
+      return none
+    }
+
+    moves.push(Move { cell: blocker, to })
+  }
+
+  moves
+}
+
+// Wins channels for a cell by moving its neighbors to others, and says whether it won any.
+fn make_room(edit plan: Plan, cell: Cell, edit stuck: Set<Cell>) -> Bool {
+  var has_won = false, next = 1
+  while plan.unmet(cell) > 0 {
+    channel = plan.scenario.needs[cell].first_allowed(next)
+    if channel > plan.scenario.channel_count { break }
+    next = channel + 1
+    moves = moves_to_clear(plan, cell, channel, edit stuck) else continue
+
+    // The cells that move all had one channel, so they're far enough apart to share another.
+    for move in moves {
+      plan.release(move.cell, channel)
+      if not plan.assign(move.cell, move.to) { panic("a free channel was refused") }
+    }
+
+    if not plan.assign(cell, channel) { panic("a cleared channel was refused") }
+    has_won = true
+  }
+
+  has_won
+}
+
+// Patches the plan until no more can be won. No cell ends with fewer channels than it had.
+pub fn patch(edit plan: Plan, cells: [Cell]) {
+  loop {
+    fill(edit plan, cells)
+
+    // A move may free a channel for others, so only a pass with no moves is the last.
+    var has_won = false, stuck = Set<Cell>()
+    short = cells.filter(cell => plan.unmet(cell) > 0)
+    for cell in short.sorted_by(cell => plan.channels(cell).size) {
+      if make_room(edit plan, cell, edit stuck) { has_won = true }
+    }
+
+    if not has_won { return }
   }
 }

@@ -74,6 +74,12 @@ pub fn Plan.is_clear(self, cell: Cell, channel: Channel) -> Bool {
   not users.has_close(cell)
 }
 
+// Returns the cells whose use of a channel keeps it from being clear.
+pub fn Plan.blockers(self, cell: Cell, channel: Channel) -> List<Cell> {
+  users = @users.get(channel) else return []
+  users.close_to(cell)
+}
+
 pub table Refusal | reason: Str {
   off_the_map     | "that cell isn't on the map"
   no_such_channel | "there's no such channel"
@@ -105,6 +111,21 @@ pub fn Plan.assign(edit self, cell: Cell, channel: Channel) -> ignorable Bool {
   @held.get_or_insert(cell, []).push(channel)
   @users.get_or_insert(channel, Nearby(@scenario.reuse)).add(cell)
   true
+}
+
+// Takes a channel away from a cell, unless it's pinned there.
+pub fn Plan.release(edit self, cell: Cell, channel: Channel) {
+  claim every other: Cell, any_channel: Channel {
+    if other == cell and any_channel == channel and not @pinned.has((cell, channel)) {
+      not @holds(other, any_channel)
+    } else {
+      @holds(other, any_channel) == (old self).holds(other, any_channel)
+    }
+  }
+
+  if @pinned.has((cell, channel)) or not @holds(cell, channel) { return }
+  @held[cell].retain(other => other != channel)
+  @users[channel].remove(cell)
 }
 
 fn Plan.pin(edit self, pin: Pin) {

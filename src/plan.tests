@@ -28,6 +28,16 @@ test "a plan starts with its pins, and a repeated pin counts once" {
   expect plan.channels(at(0, 0)) == [4, 1] and plan.channels(at(3, 0)) == [4]
 }
 
+test "releasing a channel frees it for the neighbors, unless it's pinned" {
+  var plan = Plan(parse(setting + "pin 4 at 0,0"))
+  plan.assign(at(0, 0), 1)
+  expect plan.blockers(at(1, 0), 1) == [at(0, 0)]
+  plan.release(at(0, 0), 1)
+  plan.release(at(0, 0), 4)
+  expect plan.channels(at(0, 0)) == [4]
+  expect plan.assign(at(1, 0), 1) and not plan.assign(at(1, 0), 4)
+}
+
 test "pins that break a rule are refused" {
   for (pins, message) in [
     ("pin 1 at 4,0", "line 5: can't pin channel 1 at 4,0: that cell isn't on the map"),

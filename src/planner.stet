@@ -1,6 +1,6 @@
 // Makes a plan for a scenario: the pins first, then a repeating pattern, and then patches.
 import ./lattice { Lattice, candidates }
-import ./patch
+import ./patch { patch }
 import ./pattern { Pattern }
 import ./plan { Plan }
 import ./scenario { Scenario }
@@ -20,7 +20,7 @@ fn solve_with(scenario: Scenario, lattice: Lattice) -> Solution {
   pattern.lay(edit plan)
 
   // The cells of a group don't get in each other's way, so in this order patches pack tightly too.
-  patch.fill(edit plan, pattern.cells())
+  patch(edit plan, pattern.cells())
   Solution { pattern, plan }
 }
 

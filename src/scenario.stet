@@ -9,11 +9,19 @@ pub data Span { first: Channel, last: Channel }
 
 pub data Need { demand: Count, forbidden: List<Span> = [] }
 
-pub fn Need.ban_on(self, channel: Channel) -> Span? {
-  @forbidden.first_where(span => span.first <= channel <= span.last)
+pub fn Need.forbids(self, channel: Channel) -> Bool {
+  @forbidden.any(span => span.first <= channel <= span.last)
 }
 
-pub fn Need.forbids(self, channel: Channel) -> Bool { @ban_on(channel) is not none }
+// Returns the lowest number from `start` on that isn't forbidden. It may be past the last channel.
+pub fn Need.first_allowed(self, start: Int) -> Int {
+  var number = start
+  while @forbidden.first_where(span => span.first <= number <= span.last) is some(span) {
+    number = span.last + 1
+  }
+
+  number
+}
 
 pub data Pin { cell: Cell, channel: Channel, line_number: Int }
 
