@@ -28,6 +28,12 @@ test "prints the plan for a file, or for standard input" with scenarios {
     2,0        1         1      0  2
     3,0        1         1      0  1
 
+    Closest reuse
+    channel  cells  steps  between
+          1      2      2  1,0 and 3,0
+          2      2      2  0,0 and 2,0
+          3      1      -  not reused
+
     Unmet demand
     cell  demand  assigned  unmet  channels
     1,0        3         2      1  1 3+

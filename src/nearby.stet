@@ -63,6 +63,21 @@ pub fn Nearby.remove(edit self, cell: Cell) {
   cells.retain(other => other != cell)
 }
 
+pub fn Nearby.cells(self) -> List<Cell> {
+  claim every cell: Cell { result.has(cell) == @has(cell) }
+
+  var all = List<Cell>()
+  for _, cells in @tiles {
+    invariant every cell: Cell {
+      all.has(cell) == (@has(cell) and not _rest.has(tile_of(cell, @reach)))
+    }
+
+    all.extend(cells)
+  }
+
+  all
+}
+
 // Returns the cells of the set that are fewer than `reach` steps from this one.
 pub fn Nearby.close_to(self, cell: Cell) -> List<Cell> {
   claim every other: Cell {

@@ -53,6 +53,17 @@ pub fn Plan.channels(self, cell: Cell) -> [Channel] {
   if @held.get(cell) is some(channels) { channels[..] } else { [] }
 }
 
+pub fn Plan.users_of(self, channel: Channel) -> List<Cell> {
+  claim every cell: Cell { result.has(cell) == @holds(cell, channel) }
+
+  users = @users.get(channel) else return []
+  users.cells()
+}
+
+pub fn Plan.channels_in_use(self) -> List<Channel> {
+  @users.keys().filter(channel => @users_of(channel).size > 0).sorted()
+}
+
 // Returns how many more channels a cell needs. A cell that's off the map needs none.
 pub fn Plan.unmet(self, cell: Cell) -> Int {
   claim result >= 0

@@ -1,5 +1,6 @@
 // Puts a plan into words and tables.
 import unicode
+import ./closest { closest_reuse }
 import ./hex { Cell }
 import ./pattern { Pattern }
 import ./plan { Plan }
@@ -73,6 +74,42 @@ fn cell_table(solution: Solution, outcomes: [Outcome]) -> Text {
   unicode.format_table(rows, [:left, :right, :right, :right])
 }
 
+fn reuse_section(plan: Plan) -> Text {
+  channels = plan.channels_in_use()
+  var rows: List<List<Text>> = [["channel", "cells", "steps", "between"]]
+  for channel in channels {
+    var row: List<Text> = ["{channel}", "{plan.users_of(channel).size}"]
+    if closest_reuse(plan, channel) is some(pair) {
+      row.extend(["{pair.distance()}", "{pair.first} and {pair.second}"])
+    } else {
+      row.extend(["-", "not reused"])
+    }
+
+    rows.push(row)
+  }
+
+  unused = unused_ranges(channels, plan.scenario.channel_count)
+  "Closest reuse\n{unicode.format_table(rows, [:right, :right, :right])}"
+    + if unused.is_empty() { "" } else { "Unused channels: {unused.join(" ")}\n" }
+}
+
+// Returns the gaps between the channels in use, which are in order, as in "3" or "5-9".
+fn unused_ranges(in_use: [Channel], channel_count: Int) -> List<Text> {
+  var ranges = List<Text>(), first = 1
+  for end in in_use.map(channel => Int(channel)) + [channel_count + 1] {
+    if first < end {
+      ranges.push(if first == end - 1 { "{first}" } else { "{first}-{end - 1}" })
+    }
+
+    first = end + 1
+  }
+
+  ranges
+}
+
+expect unused_ranges([2, 3, 7], 9) == ["1", "4-6", "8-9"]
+expect unused_ranges([1, 2], 2).is_empty() and unused_ranges([], 2) == ["1-2"]
+
 fn unmet_section(solution: Solution, outcomes: [Outcome]) -> Text {
   short = outcomes.filter(outcome => outcome.unmet > 0)
   if short.is_empty() {
@@ -89,6 +126,7 @@ pub fn report(solution: Solution) -> Text {
     summary(plan, outcomes),
     pattern_section(solution.pattern),
     "Map (* pinned, + patched in)\n{cell_table(solution, outcomes)}",
+    reuse_section(plan),
     unmet_section(solution, outcomes),
   ]
 
