@@ -1,4 +1,4 @@
-// hexplan [FILE]
+// hexplan [--list] [--width N] [FILE]
 //
 // Reads a scenario, plans its channels and prints the plan.
 import cli
@@ -6,7 +6,7 @@ import io
 import system
 import ./parse { parse }
 import ./planner
-import ./report { report }
+import ./report { Layout, report }
 
 // Assigns radio channels to hexagonal cells. It reads the scenario from FILE, or from standard
 // input, in lines such as these:
@@ -18,7 +18,13 @@ import ./report { report }
 //   forbid 2 5-7 at 3,0         this cell can't use these
 //   pin 4 at 0,0                this cell has to have this one
 //   lattice 2,1 -1,3            repeat along these vectors (optional)
-data Options { file: cli.FileOrDash? }
+data Options {
+  file: cli.FileOrDash?,
+  list: Bool,          // show the map as a table, with a line for each cell
+  width: Width = 100,  // cut the drawing into strips of at most N characters
+}
+
+type Width = Int where it >= 1
 
 Options is cli.Cli { file as "FILE" }
 
@@ -36,7 +42,8 @@ fn main() -> u8 {
   input = read_input(options.file) catch e { return complain(2, "{e}") }
   text = input.utf8() else return complain(1, "the scenario isn't UTF-8 text")
   solution = planner.solve(parse(text)) catch mistake { return complain(1, mistake.describe()) }
-  io.with_stdout(print => print(report(solution))) catch e {
+  layout: Layout = if options.list { :list } else { :drawing(options.width) }
+  io.with_stdout(print => print(report(solution, layout))) catch e {
     return complain(3, "the output is incomplete: {e.text()}")
   }
 

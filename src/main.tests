@@ -41,9 +41,38 @@ test "prints the plan for a file, or for standard input" with scenarios {
     """
 
   with_tool(() => {
-    expect run_command("strip") == CommandResult { stdout }
-    expect run_command("", input: strip) == CommandResult { stdout }
-    expect run_command("-", input: strip) == CommandResult { stdout }
+    expect run_command("--list strip") == CommandResult { stdout }
+    expect run_command("--list", input: strip) == CommandResult { stdout }
+    expect run_command("--list -", input: strip) == CommandResult { stdout }
+  })
+}
+
+test "draws the map, unless it's asked for a list" with scenarios {
+  with_tool(() => {
+    expect run_command("strip").stdout.lines()[8..17] == [
+      `Map (* pinned, + patched in, !N unmet)`,
+      `  _____`,
+      ` / 0,0 \`,
+      `/   2*  \_____`,
+      `\       / 1,0 \`,
+      ` \_____/  1 3+ \_____`,
+      `       \   !1  / 2,0 \`,
+      `        \_____/   2   \_____`,
+      `              \       / 3,0 \`,
+    ]
+    expect run_command("strip --width 16").stdout.contains("\nq from 2 to 3\n")
+    expect run_command("strip --width 0").exit_code == 2
+  })
+}
+
+test "a cell with too many channels to draw is listed under the map" with scenarios {
+  with_tool(() => {
+    stdout = run_command("", input: "channels 15\nreuse 2\ndemand 16 at 0,0").stdout
+    expect stdout.contains("/  (15) \\\n\\   !1  /")
+    expect stdout.contains(
+      "Cells with too many channels to draw\ncell  demand  assigned  unmet  channels\n"
+        + "0,0       16        15      1  1 2 3 4 5 6 7 8 9 10 11 12 13 14 15\n"
+    )
   })
 }
 

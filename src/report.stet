@@ -2,6 +2,7 @@
 import unicode
 import ./closest { closest_reuse }
 import ./hex { Cell }
+import ./honeycomb { Label }
 import ./pattern { Pattern }
 import ./plan { Plan }
 import ./planner { Solution }
@@ -29,7 +30,7 @@ fn mark(solution: Solution, cell: Cell, channel: Channel) -> Str {
   if solution.pattern.gives(cell, channel) { "" } else { "+" }
 }
 
-fn labels(solution: Solution, outcome: Outcome) -> List<Text> {
+fn marked_channels(solution: Solution, outcome: Outcome) -> List<Text> {
   outcome.channels.map(channel => "{channel}{mark(solution, outcome.cell, channel)}")
 }
 
@@ -67,11 +68,37 @@ fn cell_table(solution: Solution, outcomes: [Outcome]) -> Text {
       "{outcome.demand}",
       "{outcome.channels.size}",
       "{outcome.unmet}",
-      spaced(labels(solution, outcome)),
+      spaced(marked_channels(solution, outcome)),
     ])
   }
 
   unicode.format_table(rows, [:left, :right, :right, :right])
+}
+
+fn label_of(solution: Solution, outcome: Outcome) -> Label {
+  shortfall: List<Text> = if outcome.unmet > 0 { ["!{outcome.unmet}"] } else { [] }
+  Label {
+    cell: outcome.cell,
+    words: marked_channels(solution, outcome) + shortfall,
+    brief: ["({outcome.channels.size})"] + shortfall,
+  }
+}
+
+// How to show the map: as hexagons, or as a table with a line for each cell.
+pub type Layout = drawing(page_width: Int) | list
+
+fn map_section(solution: Solution, outcomes: [Outcome], layout: Layout) -> Text {
+  :drawing(page_width) =
+    layout else return "Map (* pinned, + patched in)\n{cell_table(solution, outcomes)}"
+
+  labels = outcomes.map(outcome => label_of(solution, outcome))
+  var text = "Map (* pinned, + patched in, !N unmet)\n{honeycomb.draw(labels, page_width)}"
+  crowded = outcomes.filter(outcome => not label_of(solution, outcome).fits())
+  if not crowded.is_empty() {
+    text.add("\nCells with too many channels to draw\n{cell_table(solution, crowded)}")
+  }
+
+  text
 }
 
 fn reuse_section(plan: Plan) -> Text {
@@ -119,13 +146,13 @@ fn unmet_section(solution: Solution, outcomes: [Outcome]) -> Text {
   }
 }
 
-pub fn report(solution: Solution) -> Text {
+pub fn report(solution: Solution, layout: Layout) -> Text {
   plan = solution.plan
   outcomes = plan.scenario.needs.keys().sorted().map(cell => outcome_of(plan, cell))
   sections: List<Text> = [
     summary(plan, outcomes),
     pattern_section(solution.pattern),
-    "Map (* pinned, + patched in)\n{cell_table(solution, outcomes)}",
+    map_section(solution, outcomes, layout),
     reuse_section(plan),
     unmet_section(solution, outcomes),
   ]
