@@ -17,3 +17,18 @@
 4. Assigned and unmet channels add up to each cell's demand.
 5. No cell is left short while there's a channel that it could simply take.
 6. The closest reuse that's printed for a channel really is its closest.
+
+## Other rules
+- Steps are counted straight across the grid, even over cells that aren't on the map.
+- No number in a scenario may be beyond 1,000,000,000, which keeps the arithmetic exact. Only memory
+  limits the size of the map, and the command exits with 102 if that runs out.
+- A `forbid` is refused if it names a channel that doesn't exist, or no cell of the map, since that's
+  likely to be a typing mistake. Its area may reach past the map's edge.
+- A `lattice` is refused if its vectors lie on one line, or it repeats closer than the reuse distance.
+- Only the order of `demand` lines that overlap changes the plan. The same pin given twice counts once.
+- When channels are scarce, every group is dealt one before any is dealt a second, and the groups with
+  the most cells to serve come first. A group that's dealt none gets only what can be patched in.
+- Patching may move a cell off its pattern's channel, but never leaves it with fewer channels.
+- If several pairs tie for a channel's closest reuse, one is printed.
+- In the drawing, a `:` stands for empty rows. A cell with too many channels to draw shows their count,
+  as in `(15)`, and is listed under the map.
