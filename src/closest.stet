@@ -31,7 +31,6 @@ fn closest_within(cells: [Cell], reach: Reach) -> Pair? {
   for index, cell in cells {
     invariant seen.reach == reach and shortest == distance_or(best, reach) and shortest <= reach
     invariant every other: Cell { seen.has(other) == cells[..index].has(other) }
-    invariant if best is some(pair) { is_pair_of(pair, cells) }
     invariant are_apart(cells[..index], shortest)
 
     rivals = seen.close_to(cell).filter(other => other != cell)

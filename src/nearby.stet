@@ -30,6 +30,8 @@ proof fn close_cells_are_a_shift_apart(cell: Cell, other: Cell, reach: Reach) {
 
   if steps(cell, other) < reach {
     close_numbers_divide_alike(cell.q, other.q, reach)
+
+    // The same goes for rows as for columns.
     close_numbers_divide_alike(cell.r, other.r, reach)
   }
 }

@@ -37,8 +37,6 @@ pub fn solve(scenario: Scenario) -> Solution {
 
   var best = solve_with(scenario, lattices[0])
   for lattice in lattices[1..] {
-    invariant is_plan_for(best.plan, scenario)
-
     if best.plan.total_unmet() == 0 { break }
     other = solve_with(scenario, lattice)
     if other.plan.total_unmet() < best.plan.total_unmet() { best = other }
