@@ -1,11 +1,12 @@
 #!/usr/bin/env python3
 # Checks what the built program prints against the rules in NOTES.md, with none of its code. This
 # covers what the proofs don't: reading the scenario and printing the plan.
+import itertools
 import os
 import random
 import re
 import subprocess
-from collections import defaultdict
+from collections import defaultdict, namedtuple
 
 ORIGIN = (0, 0)
 CELL_COLUMNS = "cell demand assigned unmet channels"
@@ -33,34 +34,94 @@ def counted(count, noun):
     return f"{count:,} {noun}{'' if count == 1 else 's'}"
 
 
+def cell_text(cell):
+    return f"{cell[0]},{cell[1]}"
+
+
+Area = namedtuple("Area", "text cells")
+
+
+def single(cell):
+    return Area(cell_text(cell), {cell})
+
+
+def disc(center, radius):
+    return Area(f"{cell_text(center)} radius {radius}", set(around(center, radius)))
+
+
+def block(a, b):
+    qs, rs = (range(min(ends), max(ends) + 1) for ends in zip(a, b))
+    return Area(f"{cell_text(a)} to {cell_text(b)}", set(itertools.product(qs, rs)))
+
+
 class Scenario:
+    """A scenario's lines, and what they mean. Add the demand first, then bans, and then pins."""
+
     def __init__(self, channel_count, reuse):
         self.channels, self.reuse = set(range(1, channel_count + 1)), reuse
         self.demand, self.forbidden, self.pins = {}, defaultdict(set), defaultdict(set)
-        self.text = f"channels {channel_count}\nreuse {reuse}\n"
+        self.lattice = None
+        # Each line is kept with the cells whose demand it sets.
+        self.lines = [(f"channels {channel_count}", set()), (f"reuse {reuse}", set())]
+        self.mistakes = []  # Each is a text that has to be refused, and the line to blame.
 
-    def add_demand(self, count, center, radius):
-        self.text += f"demand {count} at {center[0]},{center[1]} radius {radius}\n"
-        self.demand.update((cell, count) for cell in around(center, radius))
+    def add(self, line, is_valid):
+        if is_valid:
+            self.lines.append((line, set()))
+        else:
+            self.mistakes.append((self.text() + line, len(self.lines) + 1))
+        return is_valid
 
-    def forbid(self, first, last, center, radius):
-        self.text += f"forbid {first}-{last} at {center[0]},{center[1]} radius {radius}\n"
-        for cell in around(center, radius):
-            self.forbidden[cell].update(range(first, last + 1))
+    def add_demand(self, count, area):
+        self.lines.append((f"demand {count} at {area.text}", area.cells))
+        self.demand.update((cell, count) for cell in area.cells)
 
-    def pin_if_allowed(self, channel, cell):
-        is_clear = all(channel not in self.pins[other] for other in around(cell, self.reuse - 1))
-        has_room = len(self.pins[cell]) < self.demand[cell]
-        if is_clear and has_room and channel not in self.forbidden[cell]:
-            self.text += f"pin {channel} at {cell[0]},{cell[1]}\n"
-            self.pins[cell].add(channel)
+    def forbid(self, spans, area):
+        channels = {channel for first, last in spans for channel in range(first, last + 1)}
+        line = f"forbid {' '.join(range_text(*span) for span in spans)} at {area.text}"
+        if self.add(line, channels <= self.channels and not area.cells.isdisjoint(self.demand)):
+            for cell in area.cells:
+                self.forbidden[cell] |= channels
+
+    def pin(self, channels, cell):
+        close = [self.pins[other] for other in around(cell, self.reuse - 1) if other != cell]
+        allowed = self.channels.difference(self.forbidden[cell], *close)
+        pins = self.pins[cell].union(channels)
+        line = f"pin {' '.join(map(str, channels))} at {cell_text(cell)}"
+        if self.add(line, pins <= allowed and len(pins) <= self.demand.get(cell, 0)):
+            self.pins[cell] = pins
+
+    def set_lattice(self, u, v):
+        is_valid = u[0] * v[1] != u[1] * v[0] and keeps_distance(u, v, self.reuse)
+        if self.add(f"lattice {cell_text(u)} {cell_text(v)}", is_valid):
+            self.lattice = (u, v)
+
+    def text(self):
+        return "".join(f"{line}\n" for line, _ in self.lines)
+
+    def shuffled_text(self, rng):
+        """Returns the same scenario in another order and layout. Only demand lines that overlap
+        keep their order."""
+        lines = []
+        for line, cells in self.lines:
+            overlaps = [index + 1 for index, (_, other) in enumerate(lines) if cells & other]
+            lines.insert(rng.randint(max(overlaps, default=0), len(lines)), (line, cells))
+
+        endings = ["\n", "\r\n", "\n\n  ", "# pin 1 at 0,0\n", "\n# demand 9 at 0,0\n"]
+        spaced = [line.replace(" ", rng.choice([" ", "  ", "\t"])) for line, _ in lines]
+        return "".join(line + rng.choice(endings) for line in spaced)
 
 
-def run(scenario, *options):
-    """Returns the lines of each section of the output."""
+def run(text, *options):
     command = [os.environ["PROGRAM"], *options]
-    output = subprocess.check_output(command, input=scenario.text, text=True, timeout=300)
-    return [section.splitlines() for section in output.split("\n\n")]
+    return subprocess.run(command, input=text, text=True, capture_output=True, timeout=300)
+
+
+def sections_of(text, *options):
+    """Returns the lines of each section of the output."""
+    result = run(text, *options)
+    assert (result.returncode, result.stderr) == (0, ""), result
+    return [section.splitlines() for section in result.stdout.split("\n\n")]
 
 
 def table(lines, columns):
@@ -107,7 +168,7 @@ def check_pattern(scenario, lines, map_rows):
     title = re.fullmatch(r"Pattern: repeats along (\S+) and (\S+) in (.+)", lines[0])
     u, v = to_cell(title[1]), to_cell(title[2])
     assert title[3] == counted(abs(u[0] * v[1] - u[1] * v[0]), "group")
-    assert keeps_distance(u, v, scenario.reuse)
+    assert keeps_distance(u, v, scenario.reuse) and scenario.lattice in (None, (u, v))
 
     rows = table(lines, "group of cells channels")
     dealt = {to_cell(row[0]): [] if row[2:] == ["-"] else list(map(int, row[2:])) for row in rows}
@@ -158,7 +219,7 @@ def check_closest(scenario, held, lines):
 
 def check(scenario):
     """Checks every line that --list prints, and returns the sections."""
-    sections = run(scenario, "--list")
+    sections = sections_of(scenario.text(), "--list")
     summary, pattern, cells, closest, unmet = sections
     rows = table(cells, CELL_COLUMNS)
     held = check_cells(scenario, rows)
@@ -182,7 +243,7 @@ def check(scenario):
 
 def check_drawing(scenario, listed):
     """Checks that the drawing says what the list did."""
-    sections = run(scenario, "--width", "60")
+    sections = sections_of(scenario.text(), "--width", "60")
     assert sections[:2] + sections[-2:] == listed[:2] + listed[-2:]
 
     drawn = {}
@@ -206,36 +267,70 @@ def check_drawing(scenario, listed):
     assert drawn == {row[0]: words(row) for row in rows}
 
 
-for seed in range(150):
-    rng = random.Random(seed)
+def check_mistakes(scenario):
+    for text, line_number in scenario.mistakes:
+        result = run(text)
+        assert (result.returncode, result.stdout) == (1, ""), text
+        assert result.stderr.startswith(f"hexplan: line {line_number}: "), (text, result.stderr)
+
+
+def draw_scenario(rng):
     channel_count = rng.randint(1, 30)
     scenario = Scenario(channel_count, reuse=rng.randint(1, 5))
+
+    def near(cell, reach):
+        return (cell[0] + rng.randint(-reach, reach), cell[1] + rng.randint(-reach, reach))
+
+    def area(cell, reach):
+        shapes = [single(cell), disc(cell, rng.randint(0, reach)), block(cell, near(cell, reach))]
+        return rng.choices(shapes, weights=[1, 3, 3])[0]
+
+    def channel():
+        return rng.randint(1, channel_count + 1)  # The last of these doesn't exist.
+
+    def span():
+        first = channel()
+        return sorted([first, rng.choice([first, channel()])])
+
+    def some(draw):
+        return [draw() for _ in range(rng.randint(1, 3))]
+
+    middle = rng.choice([ORIGIN, ORIGIN, (999_999_900, -999_999_900)])
     for _ in range(rng.randint(1, 5)):
-        center = (rng.randint(-8, 8), rng.randint(-8, 8))
-        scenario.add_demand(rng.randint(0, 5), center, rng.randint(0, 5))
-    cells = list(scenario.demand)
+        scenario.add_demand(rng.randint(0, 5), area(near(middle, 8), 6))
+    cells = sorted(scenario.demand)
     for _ in range(rng.randint(0, 4)):
-        first, last = sorted(rng.randint(1, channel_count) for _ in range(2))
-        scenario.forbid(first, last, rng.choice(cells), rng.randint(0, 3))
-    for _ in range(rng.randint(0, 8)):
-        scenario.pin_if_allowed(rng.randint(1, channel_count), rng.choice(cells))
+        scenario.forbid(some(span), area(near(rng.choice(cells), 1), rng.choice([3, 20])))
+    for _ in range(rng.randint(0, 12)):
+        scenario.pin(some(channel), near(rng.choice(cells), rng.choice([0, 0, 0, 1])))
+    if rng.random() < 0.5:
+        scenario.set_lattice(near(ORIGIN, 6), near(ORIGIN, 6))
+    return scenario
+
+
+for seed in range(200):
+    rng = random.Random(seed)
+    scenario = draw_scenario(rng)
+    shuffled = scenario.shuffled_text(rng)
     try:
-        check_drawing(scenario, check(scenario))
+        listed = check(scenario)
+        check_drawing(scenario, listed)
+        check_mistakes(scenario)
+        assert sections_of(shuffled, "--list") == listed, shuffled
     except Exception:
-        print(scenario.text)
+        print(scenario.text())
         raise
 
 # The two cells in the middle have too many channels to draw.
 crowded = Scenario(40, reuse=2)
-crowded.add_demand(1, ORIGIN, 2)
-crowded.add_demand(20, ORIGIN, 0)
-crowded.add_demand(20, (1, 0), 0)
+crowded.add_demand(1, disc(ORIGIN, 2))
+crowded.add_demand(20, block(ORIGIN, (1, 0)))
 check_drawing(crowded, check(crowded))
 
 # About 100,000 cells, with a region that wants more than there is.
 large = Scenario(24, reuse=3)
-large.add_demand(2, (0, 0), 182)
-large.add_demand(5, (9, 9), 40)
-large.forbid(1, 3, (-100, 0), 20)
-large.pin_if_allowed(7, (3, 3))
+large.add_demand(2, disc(ORIGIN, 182))
+large.add_demand(5, disc((9, 9), 40))
+large.forbid([(1, 3)], disc((-100, 0), 20))
+large.pin([7], (3, 3))
 check(large)
