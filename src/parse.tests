@@ -1,3 +1,5 @@
+import ./drawn { Statement }
+
 const start = "channels 9\nreuse 3\ndemand 1 at 0,0 radius 1\n"
 
 fn complaint(text: Str) -> Text {
@@ -29,6 +31,61 @@ test "reads every kind of line, in any order" {
       Pin { cell: left, channel: 4, line_number: 2 },
       Pin { cell: left, channel: 9, line_number: 2 },
     ],
+  }
+}
+
+// Returns what the statements ask of a cell: its demand, and the channels that it forbids.
+fn asked_of(cell: Cell, statements: [Statement]) -> (Int, Set<Int>)? {
+  var demand: Int? = none, forbidden = Set<Int>()
+  for statement in statements {
+    if statement is :demand(count, shape) and shape.covers(cell) { demand = count }
+    if statement is :forbid(runs, shape) and shape.covers(cell) {
+      for run in runs {
+        forbidden.extend(List.filled_by(run.more + 1, index => run.first + index))
+      }
+    }
+  }
+
+  (try demand, forbidden)
+}
+
+test "a drawn scenario is read as it was meant" (drawn: List<Statement>) {
+  // These are all the cells and channels that a statement can name.
+  grid = List.filled_by(17 * 17, index => Cell { q: index / 17 - 8, r: index % 17 - 8 })
+  channels = List.filled_by(16, index => index + 1)
+  map = grid.filter(cell => asked_of(cell, drawn) is not none)
+
+  var text = "", pins = List<Pin>(), lattice: Lattice? = none, line_number = 0
+  for statement in drawn {
+    // Lines that would be refused are left out.
+    match statement {
+      :demand(_, _) => {}
+      :forbid(_, shape) => if not map.any(cell => shape.covers(cell)) { continue }
+      :pin(pinned, spot) => for channel in pinned {
+        pins.push(Pin { cell: spot.cell(), channel, line_number: line_number + 1 })
+      }
+      :lattice(u, v) => {
+        if lattice is not none or u.q * v.r == u.r * v.q { continue }
+        lattice = Lattice { u: u.cell(), v: v.cell() }
+      }
+    }
+
+    text += statement.line()
+    line_number += 1
+  }
+
+  text += "channels 16\nreuse 1"
+  if map.is_empty() {
+    expect complaint(text) == "the scenario needs a 'demand' line"
+    return
+  }
+
+  scenario = parse(text)
+  expect scenario.pins == pins and scenario.lattice == lattice
+  expect scenario.needs.keys().sorted() == map
+  for cell, need in scenario.needs {
+    forbidden = Set.of(channels.filter(channel => need.forbids(channel)))
+    expect asked_of(cell, drawn) == (need.demand, forbidden)
   }
 }
 

@@ -1,19 +1,8 @@
+import ./drawn { Few, SmallChannel, SmallReuse, Statement, distance }
 import ./hex { Cell }
 import ./parse { parse }
 
 type Small = Int where -4 <= it <= 4
-type Few = Int where 0 <= it <= 4
-type SmallChannel = Int where 1 <= it <= 12
-type SmallReuse = Int where 1 <= it <= 5
-
-type Statement =
-  | demand(Few, Small, Small, radius: Few)
-  | forbid(SmallChannel, Small, Small, radius: Few)
-  | pin(SmallChannel, Small, Small)
-
-fn distance(a: Cell, b: Cell) -> Int {
-  ((a.q - b.q).abs() + (a.r - b.r).abs() + (a.q + a.r - b.q - b.r).abs()) / 2
-}
 
 // Writes a scenario from the statements, and leaves out those that would be refused.
 fn scenario_of(
@@ -23,12 +12,7 @@ fn scenario_of(
 ) -> Scenario {
   var text = "channels {channel_count}\nreuse {reuse}\ndemand 1 at 0,0 radius 3\n"
   for statement in statements {
-    line = match statement {
-      :demand(demand, q, r, radius) => "demand {demand} at {q},{r} radius {radius}\n"
-      :forbid(channel, q, r, radius) => "forbid {channel} at {q},{r} radius {radius}\n"
-      :pin(channel, q, r) => "pin {channel} at {q},{r}\n"
-    }
-
+    line = statement.line()
     _ = Plan(parse(text + line)) catch _ { continue }
     text += line
   }
