@@ -60,8 +60,33 @@ pub fn Plan.users_of(self, channel: Channel) -> List<Cell> {
   users.cells()
 }
 
+fn Plan.is_in_use(self, channel: Channel) -> Bool {
+  claim result == any cell: Cell { @holds(cell, channel) }
+
+  cells = @users_of(channel)
+  prove if cells.size > 0 { @holds(cells[0], channel) }
+  cells.size > 0
+}
+
+// Returns each channel that some cell has, from the lowest up.
 pub fn Plan.channels_in_use(self) -> List<Channel> {
-  @users.keys().filter(channel => @users_of(channel).size > 0).sorted()
+  claim every channel: Channel {
+    result.has(channel) == any cell: Cell { @holds(cell, channel) }
+  }
+
+  claim every index in 1..result.size { result[index - 1] < result[index] }
+
+  in_use = @users.keys().filter(channel => @is_in_use(channel))
+  prove in_use.all_distinct(channel => channel)
+  prove every channel: Channel {
+    in_use.has(channel) == (@users.has(channel) and @is_in_use(channel))
+  }
+
+  spec unsorted = in_use
+  in_order = in_use.sorted()
+  proof permutation_distinct(unsorted, in_order, channel => channel)
+  prove every channel: Channel { in_order.has(channel) == unsorted.has(channel) }
+  in_order
 }
 
 // Returns how many more channels a cell needs. A cell that's off the map needs none.

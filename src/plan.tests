@@ -38,6 +38,16 @@ test "releasing a channel frees it for the neighbors, unless it's pinned" {
   expect plan.assign(at(1, 0), 1) and not plan.assign(at(1, 0), 4)
 }
 
+test "a channel is in use until its last cell releases it" {
+  var plan = Plan(parse(setting + "pin 4 at 0,0"))
+  plan.assign(at(0, 0), 1)
+  plan.assign(at(3, 0), 1)
+  plan.release(at(0, 0), 1)
+  expect plan.channels_in_use() == [1, 4]
+  plan.release(at(3, 0), 1)
+  expect plan.channels_in_use() == [4]
+}
+
 test "pins that break a rule are refused" {
   for (pins, message) in [
     ("pin 1 at 4,0", "line 5: can't pin channel 1 at 4,0: that cell isn't on the map"),
