@@ -143,6 +143,10 @@ pub fn Plan.assign(edit self, cell: Cell, channel: Channel) -> ignorable Bool {
         or (result and other == cell and any_channel == channel))
   }
 
+  claim every other: Cell {
+    @channels(other).size == (old self).channels(other).size + Int(result and other == cell)
+  }
+
   if @refusal(cell, channel) is not none { return false }
   @held.get_or_insert(cell, []).push(channel)
   @users.get_or_insert(channel, Nearby(@scenario.reuse)).add(cell)
@@ -164,7 +168,60 @@ pub fn Plan.release(edit self, cell: Cell, channel: Channel) {
   @users[channel].remove(cell)
 }
 
+// Returns the channels that are pinned in a cell. The same pin given twice counts once.
+spec fn pinned_in(pins: [Pin], cell: Cell) -> [Channel] {
+  claim every channel: Channel {
+    result.has(channel) == any pin in pins { pin.cell == cell and pin.channel == channel }
+  }
+
+  last = pins.last() else return []
+  earlier = pinned_in(pins[..pins.size - 1], cell)
+  if last.cell == cell and not earlier.has(last.channel) {
+    earlier + [last.channel]
+  } else {
+    earlier
+  }
+}
+
+proof fn more_pins_take_more_room(pins: [Pin], count: Int, cell: Cell) {
+  require 0 <= count <= pins.size
+  claim pinned_in(pins[..count], cell).size <= pinned_in(pins, cell).size
+
+  if count < pins.size { more_pins_take_more_room(pins[..pins.size - 1], count, cell) }
+}
+
+// Says whether the pins alone keep every rule. It's worded without the code that refuses them.
+pub spec fn pins_keep_rules(scenario: Scenario) -> Bool {
+  every pin in scenario.pins {
+    pin.channel <= scenario.channel_count
+      and scenario.needs.get(pin.cell) is some(need)
+      and pinned_in(scenario.pins, pin.cell).size <= need.demand
+      and (every span in need.forbidden { pin.channel < span.first or pin.channel > span.last })
+      and every other in scenario.pins {
+        if other.channel == pin.channel and other.cell != pin.cell {
+          steps(pin.cell, other.cell) >= scenario.reuse
+        }
+      }
+  }
+}
+
 fn Plan.pin(edit self, pin: Pin) {
+  spec is_new = not (old self).holds(pin.cell, pin.channel)
+  claim fails == (is_new and (old self).refusal(pin.cell, pin.channel) is not none)
+  claim if succeeds {
+    every cell: Cell, channel: Channel {
+      is_this = cell == pin.cell and channel == pin.channel
+      @holds(cell, channel) == (is_this or (old self).holds(cell, channel))
+        and @pinned.has((cell, channel)) == (is_this or (old @pinned).has((cell, channel)))
+    }
+  }
+
+  claim if succeeds {
+    every cell: Cell {
+      @channels(cell).size == (old self).channels(cell).size + Int(is_new and cell == pin.cell)
+    }
+  }
+
   if not @holds(pin.cell, pin.channel) {
     if @refusal(pin.cell, pin.channel) is some(refusal) {
       message = "can't pin channel {pin.channel} at {pin.cell}: {refusal.reason}"
@@ -177,14 +234,40 @@ fn Plan.pin(edit self, pin: Pin) {
   @pinned.add((pin.cell, pin.channel))
 }
 
-// Starts a plan that has just the pinned channels. It fails if they break a rule.
+// Starts a plan that has just the pinned channels. It fails just if they break a rule.
 pub fn Plan.new(scenario: Scenario) -> Plan {
+  claim succeeds == pins_keep_rules(scenario)
   claim if succeeds { identical(result.scenario, scenario) }
   claim if succeeds {
     every pin in scenario.pins { result.pinned.has((pin.cell, pin.channel)) }
   }
 
+  claim if succeeds {
+    every cell: Cell, channel: Channel {
+      if result.holds(cell, channel) { pinned_in(scenario.pins, cell).has(channel) }
+    }
+  }
+
   var plan = Plan { scenario }
-  for pin in scenario.pins { plan.pin(pin) }
+  for done, pin in scenario.pins {
+    invariant identical(plan.scenario, scenario)
+    invariant every cell: Cell, channel: Channel {
+      plan.holds(cell, channel) == pinned_in(scenario.pins[..done], cell).has(channel)
+        and plan.holds(cell, channel) == plan.pinned.has((cell, channel))
+    }
+
+    invariant every cell: Cell {
+      plan.channels(cell).size == pinned_in(scenario.pins[..done], cell).size
+    }
+
+    proof more_pins_take_more_room(scenario.pins, done + 1, pin.cell)
+    prove if pins_keep_rules(scenario) {
+      plan.holds(pin.cell, pin.channel) or plan.refusal(pin.cell, pin.channel) is none
+    }
+
+    plan.pin(pin)
+  }
+
+  prove every pin in scenario.pins { plan.holds(pin.cell, pin.channel) }
   plan
 }

@@ -2,7 +2,7 @@
 import ./lattice { Lattice, candidates }
 import ./patch { patch }
 import ./pattern { Pattern }
-import ./plan { Plan }
+import ./plan { Plan, pins_keep_rules }
 import ./scenario { Scenario }
 
 pub data Solution { pattern: Pattern, plan: Plan }
@@ -14,6 +14,7 @@ spec fn is_plan_for(plan: Plan, scenario: Scenario) -> Bool {
 }
 
 fn solve_with(scenario: Scenario, lattice: Lattice) -> Solution {
+  claim succeeds == pins_keep_rules(scenario)
   claim if succeeds { is_plan_for(result.plan, scenario) }
 
   var plan = Plan(scenario), pattern = Pattern(lattice, scenario)
@@ -27,6 +28,7 @@ fn solve_with(scenario: Scenario, lattice: Lattice) -> Solution {
 // Returns the plan that leaves the least unmet, of those from each lattice. It fails only if the
 // pins break a rule.
 pub fn solve(scenario: Scenario) -> Solution {
+  claim succeeds == pins_keep_rules(scenario)
   claim if succeeds { is_plan_for(result.plan, scenario) }
 
   lattices: List<Lattice> = if scenario.lattice is some(given) {

@@ -53,6 +53,12 @@ test "a busy cell doesn't starve its neighbor" {
   expect outcome("channels 3\nreuse 2\ndemand 9 at 0,0\ndemand 1 at 1,0") == "[[1, 3], [2]]"
 }
 
+test "pins that only just keep the rules are accepted, in any order" {
+  pins = each("pin 1 3 1 at 0,0\npin 1 at 2,0", "pin 1 at 2,0\npin 3 at 0,0\npin 1 3 at 0,0")
+  setting = "channels 3\nreuse 2\ndemand 2 at 0,0\ndemand 1 at 2,0\nforbid 2 at 0,0\n"
+  expect outcome(setting + pins) == "[[1, 3], [1]]"
+}
+
 test "the largest numbers take no longer than small ones" {
   far = "demand 1 at -1000000000,-1000000000\ndemand 1 at 1000000000,1000000000"
   expect outcome("channels 1000000000\nreuse 1000000000\n{far}") == "[[1], [1]]"
