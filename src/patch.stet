@@ -3,6 +3,10 @@ import ./hex { Cell }
 import ./plan { Plan }
 import ./scenario { Channel }
 
+spec fn nobody_loses(before: Plan, after: Plan) -> Bool {
+  every cell: Cell { after.channels(cell).size >= before.channels(cell).size }
+}
+
 // Returns the lowest channel from `start` on that a cell allows, and that's clear around it.
 fn first_free(plan: Plan, cell: Cell, start: Int) -> Channel? {
   need = plan.scenario.needs[cell]
@@ -21,6 +25,8 @@ type Waiting { cell: Cell, start: Int = 1 }
 // Gives out every free channel that's needed. Each round brings the cells up to one more channel,
 // so that a busy cell can't take the last one from a neighbor that has fewer.
 fn fill(edit plan: Plan, cells: [Cell]) {
+  claim nobody_loses(old plan, plan)
+
   var queue = cells.filter(cell => plan.unmet(cell) > 0).map(cell => Waiting { cell })
   var level = 1
   while not queue.is_empty() {
@@ -62,6 +68,8 @@ fn moves_to_clear(plan: Plan, cell: Cell, channel: Channel, edit stuck: Set<Cell
 
 // Wins channels for a cell by moving its neighbors to others, and says whether it won any.
 fn make_room(edit plan: Plan, cell: Cell, edit stuck: Set<Cell>) -> Bool {
+  claim nobody_loses(old plan, plan)
+
   var has_won = false, next = 1
   while plan.unmet(cell) > 0 {
     channel = plan.scenario.needs[cell].first_allowed(next)
@@ -84,6 +92,8 @@ fn make_room(edit plan: Plan, cell: Cell, edit stuck: Set<Cell>) -> Bool {
 
 // Patches the plan until no more can be won. No cell ends with fewer channels than it had.
 pub fn patch(edit plan: Plan, cells: [Cell]) {
+  claim nobody_loses(old plan, plan)
+
   loop {
     fill(edit plan, cells)
 

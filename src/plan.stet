@@ -163,8 +163,17 @@ pub fn Plan.release(edit self, cell: Cell, channel: Channel) {
     }
   }
 
+  claim every other: Cell {
+    is_released = other == cell and (old self).holds(cell, channel) and not @holds(cell, channel)
+    @channels(other).size == (old self).channels(other).size - Int(is_released)
+  }
+
   if @pinned.has((cell, channel)) or not @holds(cell, channel) { return }
+  spec had = @held[cell]
+  prove had.count(other => other == channel) == 1
+  prove had.count(other => other != channel) == had.size - 1
   @held[cell].retain(other => other != channel)
+  prove @held[cell].size == had.size - 1
   @users[channel].remove(cell)
 }
 
