@@ -1,17 +1,55 @@
 // Adds channels, a cell at a time, wherever a plan is still short.
 import ./hex { Cell }
 import ./plan { Plan }
-import ./scenario { Channel }
+import ./scenario { Channel, is_in }
 
 spec fn nobody_loses(before: Plan, after: Plan) -> Bool {
   every cell: Cell { after.channels(cell).size >= before.channels(cell).size }
 }
 
+spec fn none_free_below(plan: Plan, cell: Cell, end: Int) -> Bool {
+  every channel: Channel {
+    if channel < end { not plan.is_free(cell, channel) }
+  }
+}
+
+spec fn only_adds(before: Plan, after: Plan) -> Bool {
+  identical(before.scenario, after.scenario)
+    and nobody_loses(before, after)
+    and every cell: Cell, channel: Channel {
+      if before.holds(cell, channel) { after.holds(cell, channel) }
+    }
+}
+
+// Taking a channel never makes another one free.
+proof fn adding_frees_nothing(before: Plan, after: Plan) {
+  require only_adds(before, after)
+  claim every cell: Cell, channel: Channel {
+    if after.is_free(cell, channel) { before.is_free(cell, channel) }
+  }
+
+  claim every cell: Cell {
+    if before.is_filled(cell) { after.is_filled(cell) }
+  }
+}
+
 // Returns the lowest channel from `start` on that a cell allows, and that's clear around it.
 fn first_free(plan: Plan, cell: Cell, start: Int) -> Channel? {
+  claim if result is some(found) { found >= start and plan.is_free(cell, found) }
+  claim every channel: Channel {
+    if channel >= start and plan.is_free(cell, channel) {
+      result is some(found) and found <= channel
+    }
+  }
+
   need = plan.scenario.needs[cell]
   var channel = need.first_allowed(start)
   while channel <= plan.scenario.channel_count {
+    invariant channel >= start and not is_in(channel, need.forbidden)
+    invariant every skipped: Channel {
+      if start <= skipped < channel { not plan.is_free(cell, skipped) }
+    }
+
     if plan.is_clear(cell, channel) { return channel }
     channel = need.first_allowed(channel + 1)
   }
@@ -22,21 +60,43 @@ fn first_free(plan: Plan, cell: Cell, start: Int) -> Channel? {
 // A cell that's short, and can't have any channel below `start`.
 type Waiting { cell: Cell, start: Int = 1 }
 
+spec fn is_waiting(cell: Cell, queue: [Waiting]) -> Bool {
+  any waiting in queue { waiting.cell == cell }
+}
+
+spec fn skips_nothing(plan: Plan, queue: [Waiting]) -> Bool {
+  every waiting in queue { none_free_below(plan, waiting.cell, waiting.start) }
+}
+
 // Gives out every free channel that's needed. Each round brings the cells up to one more channel,
 // so that a busy cell can't take the last one from a neighbor that has fewer.
 fn fill(edit plan: Plan, cells: [Cell]) {
   claim nobody_loses(old plan, plan)
+  claim every cell in cells { plan.is_filled(cell) }
 
   var queue = cells.filter(cell => plan.unmet(cell) > 0).map(cell => Waiting { cell })
   var level = 1
   while not queue.is_empty() {
+    invariant nobody_loses(old plan, plan)
+    invariant skips_nothing(plan, queue)
+    invariant every cell in cells { plan.is_filled(cell) or is_waiting(cell, queue) }
+
     var next_queue = List<Waiting>()
-    for waiting in queue {
+    for done, waiting in queue {
+      invariant nobody_loses(old plan, plan)
+      invariant skips_nothing(plan, queue) and skips_nothing(plan, next_queue)
+      invariant every cell in cells {
+        plan.is_filled(cell) or is_waiting(cell, next_queue) or is_waiting(cell, queue[done..])
+      }
+
       cell = waiting.cell
       if plan.channels(cell).size >= level {
         next_queue.push(waiting)
       } else if first_free(plan, cell, waiting.start) is some(channel) {
+        spec before = plan
         plan.assign(cell, channel)
+        proof adding_frees_nothing(before, plan)
+        prove if plan.unmet(cell) > 0 { none_free_below(plan, cell, channel + 1) }
         if plan.unmet(cell) > 0 { next_queue.push(Waiting { cell, start: channel + 1 }) }
       }
     }
@@ -69,6 +129,7 @@ fn moves_to_clear(plan: Plan, cell: Cell, channel: Channel, edit stuck: Set<Cell
 // Wins channels for a cell by moving its neighbors to others, and says whether it won any.
 fn make_room(edit plan: Plan, cell: Cell, edit stuck: Set<Cell>) -> Bool {
   claim nobody_loses(old plan, plan)
+  claim result or identical(plan, old plan)
 
   var has_won = false, next = 1
   while plan.unmet(cell) > 0 {
@@ -93,14 +154,18 @@ fn make_room(edit plan: Plan, cell: Cell, edit stuck: Set<Cell>) -> Bool {
 // Patches the plan until no more can be won. No cell ends with fewer channels than it had.
 pub fn patch(edit plan: Plan, cells: [Cell]) {
   claim nobody_loses(old plan, plan)
+  claim every cell in cells { plan.is_filled(cell) }
 
   loop {
     fill(edit plan, cells)
+    spec filled = plan
 
     // A move may free a channel for others, so only a pass with no moves is the last.
     var has_won = false, stuck = Set<Cell>()
     short = cells.filter(cell => plan.unmet(cell) > 0)
     for cell in short.sorted_by(cell => plan.channels(cell).size) {
+      invariant has_won or identical(plan, filled)
+
       if make_room(edit plan, cell, edit stuck) { has_won = true }
     }
 

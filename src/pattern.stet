@@ -10,11 +10,22 @@ pub data Group { cells: List<Cell>, channels: List<Channel> = [] }
 
 pub data Pattern { lattice: Lattice, groups: Map<GroupId, Group> }
 
+pub spec fn Pattern.has(self, cell: Cell) -> Bool {
+  any _, group in @groups { group.cells.has(cell) }
+}
+
 // Returns a pattern with no channels yet. It's the same for any order of the scenario's lines, and
 // lists cells and groups from 0,0 outward.
 pub fn Pattern.new(lattice: Lattice, scenario: Scenario) -> Pattern {
+  claim every cell, _ in scenario.needs { result.has(cell) }
+
   var groups = Map<GroupId, Group>()
-  for cell in scenario.needs.keys().sorted_by(cell => (steps(Cell { q: 0, r: 0 }, cell), cell)) {
+  cells = scenario.needs.keys().sorted_by(cell => (steps(Cell { q: 0, r: 0 }, cell), cell))
+  for done, cell in cells {
+    invariant every placed in cells[..done] {
+      groups.get(lattice.group_of(placed)) is some(group) and group.cells.has(placed)
+    }
+
     groups.get_or_insert(lattice.group_of(cell), Group { cells: [] }).cells.push(cell)
   }
 
@@ -22,7 +33,11 @@ pub fn Pattern.new(lattice: Lattice, scenario: Scenario) -> Pattern {
 }
 
 // Returns every cell, a group at a time.
-pub fn Pattern.cells(self) -> List<Cell> { @groups.values().flat_map(group => group.cells) }
+pub fn Pattern.cells(self) -> List<Cell> {
+  claim every cell: Cell { result.has(cell) == @has(cell) }
+
+  @groups.values().flat_map(group => group.cells)
+}
 
 pub fn Pattern.gives(self, cell: Cell, channel: Channel) -> Bool {
   @groups.get(@lattice.group_of(cell)) is some(group) and group.channels.has(channel)
@@ -120,6 +135,8 @@ const pool_size = 2 * batch_size
 
 // Deals channels to the groups, and assigns each to every cell of its group that can take it.
 pub fn Pattern.lay(edit self, edit plan: Plan) {
+  claim every cell: Cell { @has(cell) == (old self).has(cell) }
+
   var pool = List<Channel>(), next = 1
   for batch in slots_of(self, plan.scenario).chunks(batch_size) {
     while pool.size < pool_size and next <= plan.scenario.channel_count {

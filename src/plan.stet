@@ -2,7 +2,7 @@
 // channels can be as clever as it likes and still can't break a rule.
 import ./hex { Cell, steps }
 import ./nearby { Nearby }
-import ./scenario { Channel, Mistake, Pin, Scenario }
+import ./scenario { Channel, Mistake, Pin, Scenario, is_in }
 
 pub type Plan {
   pub readonly scenario: Scenario,
@@ -116,6 +116,21 @@ pub fn Plan.blockers(self, cell: Cell, channel: Channel) -> List<Cell> {
   users.close_to(cell)
 }
 
+// Says whether a cell could simply take a channel, if its demand allowed, with no other change.
+pub spec fn Plan.is_free(self, cell: Cell, channel: Channel) -> Bool {
+  channel <= @scenario.channel_count
+    and @scenario.needs.get(cell) is some(need)
+    and not is_in(channel, need.forbidden)
+    and every other: Cell {
+      if @holds(other, channel) { steps(cell, other) >= @scenario.reuse }
+    }
+}
+
+// Says whether a cell has its whole demand, or else has no channel that it could simply take.
+pub spec fn Plan.is_filled(self, cell: Cell) -> Bool {
+  @unmet(cell) == 0 or every channel: Channel { not @is_free(cell, channel) }
+}
+
 pub table Refusal | reason: Str {
   off_the_map     | "that cell isn't on the map"
   no_such_channel | "there's no such channel"
@@ -126,6 +141,8 @@ pub table Refusal | reason: Str {
 
 // Returns the reason that a cell can't be given a channel, if there is one.
 pub fn Plan.refusal(self, cell: Cell, channel: Channel) -> Refusal? {
+  claim (result is none) == (@is_free(cell, channel) and @unmet(cell) > 0)
+
   need = @scenario.needs.get(cell) else return :off_the_map
   if channel > @scenario.channel_count { return :no_such_channel }
   if need.forbids(channel) { return :forbidden }

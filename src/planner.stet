@@ -7,10 +7,12 @@ import ./scenario { Scenario }
 
 pub data Solution { pattern: Pattern, plan: Plan }
 
-// Plan's own claims give the other rules, once it's known to be a plan for this scenario.
+// The pins are kept, and no cell is short of a channel that it could take. Plan's own claims give
+// the other rules, once it's known to be a plan for this scenario.
 spec fn is_plan_for(plan: Plan, scenario: Scenario) -> Bool {
   identical(plan.scenario, scenario)
     and every pin in scenario.pins { plan.holds(pin.cell, pin.channel) }
+    and every cell, _ in scenario.needs { plan.is_filled(cell) }
 }
 
 fn solve_with(scenario: Scenario, lattice: Lattice) -> Solution {

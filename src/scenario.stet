@@ -7,6 +7,10 @@ pub type Channel = Positive
 // The channels from `first` to `last`, including both.
 pub data Span { first: Channel, last: Channel }
 
+pub spec fn is_in(number: Int, spans: [Span]) -> Bool {
+  any span in spans { span.first <= number <= span.last }
+}
+
 pub data Need { demand: Count, forbidden: List<Span> = [] }
 
 pub fn Need.forbids(self, channel: Channel) -> Bool {
@@ -15,8 +19,13 @@ pub fn Need.forbids(self, channel: Channel) -> Bool {
 
 // Returns the lowest number from `start` on that isn't forbidden. It may be past the last channel.
 pub fn Need.first_allowed(self, start: Int) -> Int {
+  claim result >= start and not is_in(result, @forbidden)
+  claim every skipped in start..result { is_in(skipped, @forbidden) }
+
   var number = start
   while @forbidden.first_where(span => span.first <= number <= span.last) is some(span) {
+    invariant number >= start and every skipped in start..number { is_in(skipped, @forbidden) }
+
     number = span.last + 1
   }
 
