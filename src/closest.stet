@@ -1,6 +1,6 @@
 // Finds the closest reuse of a channel.
 import ./hex { Cell, max_number, steps }
-import ./nearby { Nearby, Reach }
+import ./nearby { Nearby, Reach, has_no_repeats }
 import ./plan { Plan }
 import ./scenario { Channel }
 
@@ -24,6 +24,7 @@ spec fn distance_or(pair: Pair?, reach: Int) -> Int {
 
 // Returns the closest two cells, if they're fewer than `reach` steps apart.
 fn closest_within(cells: [Cell], reach: Reach) -> Pair? {
+  proved require has_no_repeats(cells)
   claim if result is some(pair) { is_pair_of(pair, cells) }
   claim are_apart(cells, distance_or(result, reach))
 

@@ -36,10 +36,13 @@ proof fn close_cells_are_a_shift_apart(cell: Cell, other: Cell, reach: Reach) {
   }
 }
 
+pub spec fn has_no_repeats(cells: [Cell]) -> Bool { cells.all_distinct(cell => cell) }
+
 pub type Nearby { pub readonly reach: Reach, tiles: Map<Tile, List<Cell>> }
   claim every tile, cells in @tiles {
     every cell in cells { tile_of(cell, @reach) == tile }
   }
+  claim every _, cells in @tiles { has_no_repeats(cells) }
 
 pub spec fn Nearby.has(self, cell: Cell) -> Bool {
   @tiles.get(tile_of(cell, @reach)) is some(cells) and cells.has(cell)
@@ -53,6 +56,7 @@ pub fn Nearby.new(reach: Reach) -> Nearby {
 }
 
 pub fn Nearby.add(edit self, cell: Cell) {
+  proved require not @has(cell)
   claim every other: Cell { @has(other) == (other == cell or (old self).has(other)) }
 
   @tiles.get_or_insert(tile_of(cell, @reach), []).push(cell)
@@ -67,12 +71,15 @@ pub fn Nearby.remove(edit self, cell: Cell) {
 
 pub fn Nearby.cells(self) -> List<Cell> {
   claim every cell: Cell { result.has(cell) == @has(cell) }
+  claim has_no_repeats(result)
 
   var all = List<Cell>()
   for _, cells in @tiles {
     invariant every cell: Cell {
       all.has(cell) == (@has(cell) and not _rest.has(tile_of(cell, @reach)))
     }
+
+    invariant has_no_repeats(all)
 
     all.extend(cells)
   }
@@ -86,9 +93,16 @@ pub fn Nearby.close_to(self, cell: Cell) -> List<Cell> {
     result.has(other) == (@has(other) and steps(cell, other) < @reach)
   }
 
+  claim has_no_repeats(result)
+
   home = tile_of(cell, @reach)
   var found = List<Cell>()
   for done, shift in shifts {
+    invariant has_no_repeats(found)
+    invariant every other in found {
+      any earlier in shifts[..done] { home.shifted(earlier) == tile_of(other, @reach) }
+    }
+
     invariant every other in found { @has(other) and steps(cell, other) < @reach }
     invariant every other: Cell {
       if @has(other) and steps(cell, other) < @reach {

@@ -1,7 +1,7 @@
 // A plan, and the rules that it keeps. Only this module can change one, so the code that chooses
 // channels can be as clever as it likes and still can't break a rule.
 import ./hex { Cell, steps }
-import ./nearby { Nearby }
+import ./nearby { Nearby, has_no_repeats }
 import ./scenario { Channel, Mistake, Pin, Scenario, is_in }
 
 pub type Plan {
@@ -55,6 +55,7 @@ pub fn Plan.channels(self, cell: Cell) -> [Channel] {
 
 pub fn Plan.users_of(self, channel: Channel) -> List<Cell> {
   claim every cell: Cell { result.has(cell) == @holds(cell, channel) }
+  claim has_no_repeats(result)
 
   users = @users.get(channel) else return []
   users.cells()
@@ -112,6 +113,12 @@ pub fn Plan.is_clear(self, cell: Cell, channel: Channel) -> Bool {
 
 // Returns the cells whose use of a channel keeps it from being clear.
 pub fn Plan.blockers(self, cell: Cell, channel: Channel) -> List<Cell> {
+  claim every other: Cell {
+    result.has(other) == (@holds(other, channel) and steps(cell, other) < @scenario.reuse)
+  }
+
+  claim has_no_repeats(result)
+
   users = @users.get(channel) else return []
   users.close_to(cell)
 }
