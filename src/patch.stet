@@ -1,5 +1,5 @@
 // Adds channels, a cell at a time, wherever a plan is still short.
-import ./hex { Cell }
+import ./hex { Cell, max_number, steps }
 import ./plan { Plan }
 import ./scenario { Channel, is_in }
 
@@ -35,6 +35,7 @@ proof fn adding_frees_nothing(before: Plan, after: Plan) {
 
 // Returns the lowest channel from `start` on that a cell allows, and that's clear around it.
 fn first_free(plan: Plan, cell: Cell, start: Int) -> Channel? {
+  proved require plan.scenario.needs.has(cell) and start >= 1
   claim if result is some(found) { found >= start and plan.is_free(cell, found) }
   claim every channel: Channel {
     if channel >= start and plan.is_free(cell, channel) {
@@ -65,7 +66,15 @@ spec fn is_waiting(cell: Cell, queue: [Waiting]) -> Bool {
 }
 
 spec fn skips_nothing(plan: Plan, queue: [Waiting]) -> Bool {
-  every waiting in queue { none_free_below(plan, waiting.cell, waiting.start) }
+  every waiting in queue {
+    waiting.start >= 1 and none_free_below(plan, waiting.cell, waiting.start)
+  }
+}
+
+spec fn all_have(plan: Plan, queue: [Waiting], count: Int) -> Bool {
+  every waiting in queue {
+    plan.scenario.needs.has(waiting.cell) and plan.channels(waiting.cell).size >= count
+  }
 }
 
 // Gives out every free channel that's needed. Each round brings the cells up to one more channel,
@@ -79,12 +88,15 @@ fn fill(edit plan: Plan, cells: [Cell]) {
   while not queue.is_empty() {
     invariant nobody_loses(old plan, plan)
     invariant skips_nothing(plan, queue)
+    invariant level >= 1 and all_have(plan, queue, level - 1)
     invariant every cell in cells { plan.is_filled(cell) or is_waiting(cell, queue) }
 
+    prove level - 1 <= plan.channels(queue[0].cell).size <= max_number
     var next_queue = List<Waiting>()
     for done, waiting in queue {
       invariant nobody_loses(old plan, plan)
       invariant skips_nothing(plan, queue) and skips_nothing(plan, next_queue)
+      invariant all_have(plan, queue, level - 1) and all_have(plan, next_queue, level)
       invariant every cell in cells {
         plan.is_filled(cell) or is_waiting(cell, next_queue) or is_waiting(cell, queue[done..])
       }
@@ -109,11 +121,40 @@ fn fill(edit plan: Plan, cells: [Cell]) {
 // A cell, and the free channel that it would change to.
 type Move { cell: Cell, to: Channel }
 
+// Says whether a cell has a channel that it may give up, and the one that it would take is free.
+spec fn can_move(plan: Plan, move: Move, from: Channel) -> Bool {
+  plan.holds(move.cell, from)
+    and not plan.pinned.has((move.cell, from))
+    and plan.is_free(move.cell, move.to)
+}
+
+spec fn is_moved(cell: Cell, moves: [Move]) -> Bool {
+  any move in moves { move.cell == cell }
+}
+
 // Returns the moves that would clear a channel around a cell, if all that block it can move.
 // `stuck` remembers the cells that had nowhere to go, which on a crowded map is nearly all.
 fn moves_to_clear(plan: Plan, cell: Cell, channel: Channel, edit stuck: Set<Cell>) -> List<Move>? {
+  claim if result is some(moves) {
+    moves.all_distinct(move => move.cell) and every move in moves { can_move(plan, move, channel) }
+  }
+
+  claim if result is some(moves) {
+    every other: Cell {
+      if plan.holds(other, channel) and steps(cell, other) < plan.scenario.reuse {
+        is_moved(other, moves)
+      }
+    }
+  }
+
   var moves = List<Move>()
-  for blocker in plan.blockers(cell, channel) {
+  blockers = plan.blockers(cell, channel)
+  for done, blocker in blockers {
+    invariant moves.size == done
+    invariant every index, move in moves {
+      move.cell == blockers[index] and can_move(plan, move, channel)
+    }
+
     if blocker == cell or stuck.has(blocker) or plan.pinned.has((blocker, channel)) { return none }
     to = first_free(plan, blocker, 1) else {
       stuck.add(blocker)
@@ -124,6 +165,37 @@ fn moves_to_clear(plan: Plan, cell: Cell, channel: Channel, edit stuck: Set<Cell
   }
 
   moves
+}
+
+// The cells that move all had one channel, so they're far enough apart to share another.
+fn move_aside(edit plan: Plan, moves: [Move], from: Channel) {
+  proved require moves.all_distinct(move => move.cell)
+  proved require every move in moves { can_move(plan, move, from) }
+  claim never panics
+  claim every cell: Cell { plan.channels(cell).size == (old plan).channels(cell).size }
+  claim every cell: Cell {
+    if plan.holds(cell, from) { (old plan).holds(cell, from) and not is_moved(cell, moves) }
+  }
+
+  for done, move in moves {
+    invariant every cell: Cell { plan.channels(cell).size == (old plan).channels(cell).size }
+    invariant every cell: Cell {
+      if plan.holds(cell, from) {
+        (old plan).holds(cell, from) and not is_moved(cell, moves[..done])
+      }
+    }
+
+    invariant every index in done..moves.size { can_move(plan, moves[index], from) }
+
+    prove move.to != from
+    prove every index in done + 1..moves.size {
+      moves[index].cell != move.cell and steps(moves[index].cell, move.cell) >= plan.scenario.reuse
+    }
+
+    plan.release(move.cell, from)
+    prove plan.is_free(move.cell, move.to) and plan.unmet(move.cell) > 0
+    if not plan.assign(move.cell, move.to) { panic("a free channel was refused") }
+  }
 }
 
 // Wins channels for a cell by moving its neighbors to others, and says whether it won any.
@@ -138,12 +210,8 @@ fn make_room(edit plan: Plan, cell: Cell, edit stuck: Set<Cell>) -> Bool {
     next = channel + 1
     moves = moves_to_clear(plan, cell, channel, edit stuck) else continue
 
-    // The cells that move all had one channel, so they're far enough apart to share another.
-    for move in moves {
-      plan.release(move.cell, channel)
-      if not plan.assign(move.cell, move.to) { panic("a free channel was refused") }
-    }
-
+    move_aside(edit plan, moves, channel)
+    prove plan.is_free(cell, channel)
     if not plan.assign(cell, channel) { panic("a cleared channel was refused") }
     has_won = true
   }
@@ -155,6 +223,7 @@ fn make_room(edit plan: Plan, cell: Cell, edit stuck: Set<Cell>) -> Bool {
 pub fn patch(edit plan: Plan, cells: [Cell]) {
   claim nobody_loses(old plan, plan)
   claim every cell in cells { plan.is_filled(cell) }
+  claim never panics
 
   loop {
     fill(edit plan, cells)
