@@ -46,6 +46,7 @@ fn first_free(plan: Plan, cell: Cell, start: Int) -> Channel? {
   need = plan.scenario.needs[cell]
   var channel = need.first_allowed(start)
   while channel <= plan.scenario.channel_count {
+    decreases max_number - channel
     invariant channel >= start and not is_in(channel, need.forbidden)
     invariant every skipped: Channel {
       if start <= skipped < channel { not plan.is_free(cell, skipped) }
@@ -86,6 +87,7 @@ fn fill(edit plan: Plan, cells: [Cell]) {
   var queue = cells.filter(cell => plan.unmet(cell) > 0).map(cell => Waiting { cell })
   var level = 1
   while not queue.is_empty() {
+    decreases max_number + 1 - level
     invariant nobody_loses(old plan, plan)
     invariant skips_nothing(plan, queue)
     invariant level >= 1 and all_have(plan, queue, level - 1)
@@ -201,10 +203,12 @@ fn move_aside(edit plan: Plan, moves: [Move], from: Channel) {
 // Wins channels for a cell by moving its neighbors to others, and says whether it won any.
 fn make_room(edit plan: Plan, cell: Cell, edit stuck: Set<Cell>) -> Bool {
   claim nobody_loses(old plan, plan)
-  claim result or identical(plan, old plan)
+  claim if result { plan.unmet(cell) < (old plan).unmet(cell) } else { identical(plan, old plan) }
 
   var has_won = false, next = 1
   while plan.unmet(cell) > 0 {
+    decreases max_number + 1 - next
+
     channel = plan.scenario.needs[cell].first_allowed(next)
     if channel > plan.scenario.channel_count { break }
     next = channel + 1
@@ -219,13 +223,36 @@ fn make_room(edit plan: Plan, cell: Cell, edit stuck: Set<Cell>) -> Bool {
   has_won
 }
 
+spec fn shortfall(plan: Plan, cells: [Cell]) -> Int {
+  claim result >= 0
+
+  last = cells.last() else return 0
+  shortfall(plan, cells[..cells.size - 1]) + plan.unmet(last)
+}
+
+proof fn a_win_cuts_the_shortfall(before: Plan, after: Plan, cells: [Cell]) {
+  require identical(before.scenario, after.scenario), nobody_loses(before, after)
+  claim shortfall(after, cells) <= shortfall(before, cells)
+  claim if any cell in cells { after.unmet(cell) < before.unmet(cell) } {
+    shortfall(after, cells) < shortfall(before, cells)
+  }
+
+  if cells.size > 0 {
+    a_win_cuts_the_shortfall(before, after, cells[..cells.size - 1])
+  }
+}
+
 // Patches the plan until no more can be won. No cell ends with fewer channels than it had.
 pub fn patch(edit plan: Plan, cells: [Cell]) {
   claim nobody_loses(old plan, plan)
   claim every cell in cells { plan.is_filled(cell) }
   claim never panics
+  claim terminates
 
   loop {
+    decreases shortfall(plan, cells)
+
+    spec start = plan
     fill(edit plan, cells)
     spec filled = plan
 
@@ -234,10 +261,15 @@ pub fn patch(edit plan: Plan, cells: [Cell]) {
     short = cells.filter(cell => plan.unmet(cell) > 0)
     for cell in short.sorted_by(cell => plan.channels(cell).size) {
       invariant has_won or identical(plan, filled)
+      invariant identical(plan.scenario, start.scenario) and nobody_loses(start, plan)
+      invariant if has_won {
+        any winner in cells { plan.unmet(winner) < start.unmet(winner) }
+      }
 
       if make_room(edit plan, cell, edit stuck) { has_won = true }
     }
 
     if not has_won { return }
+    proof a_win_cuts_the_shortfall(start, plan, cells)
   }
 }

@@ -1,5 +1,5 @@
 // What the user asks for: the cells, their demand and the rules about channels.
-import ./hex { Cell, Count, Positive }
+import ./hex { Cell, Count, Positive, max_number }
 import ./lattice { Lattice }
 
 pub type Channel = Positive
@@ -24,6 +24,7 @@ pub fn Need.first_allowed(self, start: Int) -> Int {
 
   var number = start
   while @forbidden.first_where(span => span.first <= number <= span.last) is some(span) {
+    decreases max_number - number
     invariant number >= start and every skipped in start..number { is_in(skipped, @forbidden) }
 
     number = span.last + 1
