@@ -1,7 +1,7 @@
 // Reads a scenario from its text. README.md describes the format.
 import ./hex { Area, Cell, Coordinate, Count, Positive, max_number }
 import ./lattice { Lattice, of_vectors }
-import ./scenario { Mistake, Need, Pin, Scenario, Span }
+import ./scenario { Mistake, Need, Pin, Scenario, Span, is_in }
 
 // The words of one line, which are read from left to right.
 type Line { number: Int, words: List<Str>, position: Size = 0 }
@@ -92,6 +92,22 @@ type Draft {
   given: GivenLattice? = none,
 }
 
+fn Draft.set_demand(edit self, area: Area, demand: Count) {
+  claim every cell: Cell {
+    @needs.get(cell) == if area.has(cell) { Need { demand } } else { (old @needs).get(cell) }
+  }
+
+  cells = area.cells()
+  for done, cell in cells {
+    invariant every other: Cell {
+      @needs.get(other)
+        == if cells[..done].has(other) { Need { demand } } else { (old @needs).get(other) }
+    }
+
+    @needs[cell] = Need { demand }
+  }
+}
+
 fn Draft.add(edit self, edit line: Line) {
   if line.accept("channels") {
     if @channel_count is not none { fail line.mistake("there's already a 'channels' line") }
@@ -107,7 +123,7 @@ fn Draft.add(edit self, edit line: Line) {
   } else if line.accept("demand") {
     demand = line.count()
     if not line.accept("at") { fail line.expected("'at'") }
-    for cell in line.area().cells() { @needs[cell] = Need { demand } }
+    @set_demand(line.area(), demand)
   } else if line.accept("forbid") {
     spans = line.list_before_at("a channel or a range such as 3-5", word => to_span(word))
     @bans.push(Ban { spans, area: line.area(), line_number: line.number })
@@ -122,7 +138,34 @@ fn Draft.add(edit self, edit line: Line) {
   if not line.is_done() { fail line.expected("the end of the line") }
 }
 
+spec fn have_same_demand(a: Map<Cell, Need>, b: Map<Cell, Need>) -> Bool {
+  every cell: Cell { a.get(cell)?.demand == b.get(cell)?.demand }
+}
+
+spec fn is_forbidden(needs: Map<Cell, Need>, cell: Cell, channel: Int) -> Bool {
+  needs.get(cell) is some(need) and is_in(channel, need.forbidden)
+}
+
+spec fn Ban.covers(self, cell: Cell, channel: Int) -> Bool {
+  @area.has(cell) and is_in(channel, @spans)
+}
+
+spec fn Ban.is_valid(self, channel_count: Int, needs: Map<Cell, Need>) -> Bool {
+  (every span in @spans { span.last <= channel_count })
+    and any cell: Cell { needs.has(cell) and @area.has(cell) }
+}
+
 fn apply_ban(edit scenario: Scenario, ban: Ban) {
+  claim succeeds == ban.is_valid(scenario.channel_count, old scenario.needs)
+  claim have_same_demand(scenario.needs, old scenario.needs)
+  claim if succeeds {
+    every cell: Cell, channel: Int {
+      is_forbidden(scenario.needs, cell, channel)
+        == (is_forbidden(old scenario.needs, cell, channel)
+          or (scenario.needs.has(cell) and ban.covers(cell, channel)))
+    }
+  }
+
   line_number = ban.line_number
   if ban.spans.first_where(span => span.last > scenario.channel_count) is some(span) {
     message = "there's no channel {span.last}: the last one is {scenario.channel_count}"
@@ -136,11 +179,25 @@ fn apply_ban(edit scenario: Scenario, ban: Ban) {
     scenario.needs.keys().filter(cell => ban.area.has(cell))
   }
 
+  prove every cell: Cell {
+    cells.has(cell) == (scenario.needs.has(cell) and ban.area.has(cell))
+  }
+
   if cells.is_empty() {
     fail Mistake { line_number, message: "no cell there is on the map" }
   }
 
-  for cell in cells { scenario.needs[cell].forbidden.extend(ban.spans) }
+  prove scenario.needs.has(cells[0]) and ban.area.has(cells[0])
+  for done, cell in cells {
+    invariant have_same_demand(scenario.needs, old scenario.needs)
+    invariant every other: Cell, channel: Int {
+      is_forbidden(scenario.needs, other, channel)
+        == (is_forbidden(old scenario.needs, other, channel)
+          or (cells[..done].has(other) and is_in(channel, ban.spans)))
+    }
+
+    scenario.needs[cell].forbidden.extend(ban.spans)
+  }
 }
 
 fn apply_lattice(edit scenario: Scenario, given: GivenLattice) {
