@@ -91,6 +91,7 @@ type Draft {
   pins: List<Pin> = [],
   given: GivenLattice? = none,
 }
+  claim every _, need in @needs { need.forbidden.is_empty() }
 
 fn Draft.set_demand(edit self, area: Area, demand: Count) {
   claim every cell: Cell {
@@ -215,15 +216,33 @@ fn missing(keyword: Str) -> Mistake {
   Mistake { line_number: none, message: "the scenario needs a '{keyword}' line" }
 }
 
-pub fn parse(text: Str) -> Scenario {
-  var draft = Draft {}
-  for index, source in text.lines() {
-    (content, _) = source.cut('#')
-    var line = Line { number: index + 1, words: content.words().list() }
-    if not line.is_done() { draft.add(edit line) }
+spec fn Draft.is_valid(self) -> Bool {
+  @channel_count is some(channel_count)
+    and @reuse is some(reuse)
+    and not @needs.is_empty()
+    and (every ban in @bans { ban.is_valid(channel_count, @needs) })
+    and if @given is some(given) { given.lattice.spacing() >= reuse }
+}
+
+// Makes the scenario that the lines describe. Every ban applies, wherever its line came.
+fn Draft.finish(take self) -> Scenario {
+  claim succeeds == (old self).is_valid()
+  claim if succeeds {
+    result.channel_count == old @channel_count
+      and result.reuse == old @reuse
+      and result.pins == old @pins
+      and result.lattice == (old @given)?.lattice
+      and have_same_demand(result.needs, old @needs)
   }
 
-  Draft { channel_count, reuse, needs, bans, pins, given } = take draft
+  claim if succeeds {
+    every cell: Cell, channel: Int {
+      is_forbidden(result.needs, cell, channel)
+        == (result.needs.has(cell) and any ban in old @bans { ban.covers(cell, channel) })
+    }
+  }
+
+  Draft { channel_count, reuse, needs, bans, pins, given } = take self
   var scenario = Scenario {
     channel_count: channel_count else fail missing("channels"),
     reuse: reuse else fail missing("reuse"),
@@ -232,7 +251,30 @@ pub fn parse(text: Str) -> Scenario {
   }
 
   if scenario.needs.is_empty() { fail missing("demand") }
-  for ban in bans { apply_ban(edit scenario, ban) }
+  for done, ban in bans {
+    invariant have_same_demand(scenario.needs, old @needs)
+    invariant every earlier in bans[..done] { earlier.is_valid(scenario.channel_count, old @needs) }
+    invariant every cell: Cell, channel: Int {
+      is_forbidden(scenario.needs, cell, channel)
+        == (scenario.needs.has(cell)
+          and any earlier in bans[..done] { earlier.covers(cell, channel) })
+    }
+
+    prove every cell: Cell { scenario.needs.has(cell) == (old @needs).has(cell) }
+    apply_ban(edit scenario, ban)
+  }
+
   if given is some(lattice) { apply_lattice(edit scenario, lattice) }
   scenario
+}
+
+pub fn parse(text: Str) -> Scenario {
+  var draft = Draft {}
+  for index, source in text.lines() {
+    (content, _) = source.cut('#')
+    var line = Line { number: index + 1, words: content.words().list() }
+    if not line.is_done() { draft.add(edit line) }
+  }
+
+  draft.finish()
 }
