@@ -33,6 +33,26 @@ test "groups and spacing agree with adding up the vectors" (
   expect repeats.map(cell => steps(origin, cell)).sorted()[1] == lattice.spacing()
 }
 
+type Times = Int where -10_000 <= it <= 10_000
+
+// The test above only reaches short vectors, but a scenario may give long ones for the same
+// lattice.
+test "adding one vector to the other changes neither the groups nor the spacing" (
+  short: (Small, Small, Small, Small),
+  i: Times,
+  j: Times,
+) {
+  (a, b, c, d) = short
+  lattice = of_vectors(Cell { q: a, r: b }, Cell { q: c, r: d }) else return
+  u = Cell { q: a + i * c, r: b + i * d }
+  skewed = Lattice { u, v: Cell { q: c + j * u.q, r: d + j * u.r } }
+  expect skewed.spacing() == lattice.spacing() and skewed.group_count() == lattice.group_count()
+  for cell in Area.around(origin, 10).cells() {
+    repeats = lattice.group_of(cell) == lattice.group_of(origin)
+    expect (skewed.group_of(cell) == skewed.group_of(origin)) == repeats
+  }
+}
+
 test "every candidate keeps the reuse distance exactly" (reuse: Positive) {
   expect candidates(reuse).all(lattice => lattice.spacing() == reuse)
 }

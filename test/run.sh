@@ -22,9 +22,19 @@ printf 'channels 7\nreuse 2\ndemand 1 at 0,0 radius 1\n' > in
 expect_exit 0 "$PROGRAM" in
 expect_text out 'Demand 7 = 7 assigned + 0 unmet'
 
+if [ -w /dev/full ]; then
+  expect_exit 3 sh -c '"$PROGRAM" in > /dev/full'
+  expect_text err 'the output is incomplete'
+fi
+
 printf 'pin 8 at 0,0\n' >> in
 expect_exit 1 "$PROGRAM" in
 expect_text err 'line 4'
+
+# No machine has room for this map, so it's given up at once.
+printf 'channels 7\nreuse 2\ndemand 1 at 0,0 radius 1000000000\n' > huge
+expect_exit 102 "$PROGRAM" huge
+expect_text err 'out of memory'
 
 expect_exit 2 "$PROGRAM" missing
 expect_text err 'no such file or folder'
