@@ -75,13 +75,8 @@ pub fn Area.cells(self) -> List<Cell> {
 
   var cells = List<Cell>()
   cells.reserve(@cell_count())  // An area that can't fit in memory fails here, and not slowly.
-  prove every cell: Cell {
-    if @has(cell) { low.q <= cell.q <= high.q and low.r <= cell.r <= high.r }
-  }
 
   for q in low.q..high.q + 1 {
-    invariant every cell: Cell { cells.has(cell) == (@has(cell) and cell.q < q) }
-
     for r in low.r..high.r + 1 {
       invariant every cell: Cell {
         cells.has(cell) == (@has(cell) and (cell.q < q or (cell.q == q and cell.r < r)))

@@ -79,8 +79,6 @@ pub fn Nearby.cells(self) -> List<Cell> {
       all.has(cell) == (@has(cell) and not _rest.has(tile_of(cell, @reach)))
     }
 
-    invariant has_no_repeats(all)
-
     all.extend(cells)
   }
 

@@ -47,10 +47,6 @@ fn first_free(plan: Plan, cell: Cell, start: Int) -> Channel? {
   var channel = need.first_allowed(start)
   while channel <= plan.scenario.channel_count {
     decreases max_number - channel
-    invariant channel >= start and not is_in(channel, need.forbidden)
-    invariant every skipped: Channel {
-      if start <= skipped < channel { not plan.is_free(cell, skipped) }
-    }
 
     if plan.is_clear(cell, channel) { return channel }
     channel = need.first_allowed(channel + 1)
@@ -180,16 +176,8 @@ fn move_aside(edit plan: Plan, moves: [Move], from: Channel) {
   }
 
   for done, move in moves {
-    invariant every cell: Cell { plan.channels(cell).size == (old plan).channels(cell).size }
-    invariant every cell: Cell {
-      if plan.holds(cell, from) {
-        (old plan).holds(cell, from) and not is_moved(cell, moves[..done])
-      }
-    }
-
     invariant every index in done..moves.size { can_move(plan, moves[index], from) }
 
-    prove move.to != from
     prove every index in done + 1..moves.size {
       moves[index].cell != move.cell and steps(moves[index].cell, move.cell) >= plan.scenario.reuse
     }

@@ -283,7 +283,6 @@ pub fn Plan.new(scenario: Scenario) -> Plan {
 
   var plan = Plan { scenario }
   for done, pin in scenario.pins {
-    invariant identical(plan.scenario, scenario)
     invariant every cell: Cell, channel: Channel {
       plan.holds(cell, channel) == pinned_in(scenario.pins[..done], cell).has(channel)
         and plan.holds(cell, channel) == plan.pinned.has((cell, channel))

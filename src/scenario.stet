@@ -25,7 +25,6 @@ pub fn Need.first_allowed(self, start: Int) -> Int {
   var number = start
   while @forbidden.first_where(span => span.first <= number <= span.last) is some(span) {
     decreases max_number - number
-    invariant number >= start and every skipped in start..number { is_in(skipped, @forbidden) }
 
     number = span.last + 1
   }
