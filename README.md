@@ -96,23 +96,45 @@ and 1 GB. A shortage all over the map takes several times longer.
 
 ## What's proved, and what's tested
 
-Proved, of the plan that's made for any scenario once it has been read:
+The proofs begin once each line's words have been read as numbers, cells and areas, and end before
+the plan is put into text. They cover runs that finish, and not one that runs out of memory.
 
+Proved, of the scenario:
+
+- A demand is set in just the cells of its area, and replaces what they had.
+- Once all lines are read, a cell forbids just the channels of the bans that cover it. The demand,
+  the pins and the other settings are passed on unchanged.
+- At that stage, it's refused just if a required line is missing, a ban names a channel that doesn't
+  exist or no cell of the map, or the spacing that's found for its lattice is too small. Finding
+  that spacing is only tested.
+
+Proved, of the plan for any scenario:
+
+- Planning refuses a scenario just if its pins break a rule: one is off the map, doesn't exist, is
+  forbidden or is too close to another, or a cell has more than its demand.
 - Two cells closer than the reuse distance never share a channel, and the distance that's used is
   the length of the shortest walk from hexagon to hexagon.
 - No cell has a channel that it forbids, that doesn't exist or that it already has.
 - Every pinned channel is in its cell.
 - A cell's assigned and unmet channels add up to its demand, and unmet is never negative.
+- No cell is left short while there's a channel that it could simply take.
+- Patching never leaves a cell with fewer channels, never panics and always ends.
+- The channels that are found to be in use are just those that some cell has, in order. Each is
+  found once, and so is each of its cells.
 - The closest reuse that's found for a channel is two cells that have it, and no two are closer.
   None is found only if the channel isn't reused.
 
 Only tested:
 
-- Reading the scenario, and printing and drawing the plan. test/check_output.py checks the printed
-  output against the rules, with none of the program's code.
-- That a plan is made whenever the pins keep the rules, and that it's a good one: no cell is left
-  short of a channel that it could simply take, and with no pins or bans, a channel for each group
-  and each unit of the highest demand meets all demand.
-- That the lattices keep the reuse distance, and that the first has the fewest groups possible.
+- Reading each line and acting on it, and printing and drawing the plan. test/check_output.py draws
+  200 scenarios with every kind of line, and checks the output against the rules, with none of the
+  program's code. That includes the pattern, the marks and the unused channels. It also checks that
+  shuffling the lines changes nothing, and that a line which breaks a rule is refused by its number.
+- That the pattern is laid and neighbors are moved, and so how good the plan is. With no pins or
+  bans, a channel for each group and each unit of the highest demand meets all demand.
+- That the lattices keep the reuse distance, and that the first has the fewest groups possible. A
+  mistake there could make a worse plan, but not one that breaks a rule above.
+- That the steps other than patching end, and don't panic.
 
-Checked on every run: a channel that's cleared for a cell by moving its neighbors really is free.
+Checked on every run, by a panic if it's false: the matching finds a channel for each group's turn,
+and the drawing's labels are ASCII and fit their hexagons.
