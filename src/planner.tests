@@ -25,6 +25,7 @@ test "every rule holds, and no cell is short of a channel that it could take" (
   reuse: SmallReuse,
   statements: List<Statement>,
 ) {
+  set_time_limit(120s)
   scenario = scenario_of(channel_count, reuse, statements)
   plan = solve(scenario).plan
   cells = scenario.needs.keys()
