@@ -136,6 +136,11 @@ test "says what's wrong with a line" {
 expect complaint("lattice 1,0 0,1\nlattice 1,0 0,1") == "line 2: there's already a 'lattice' line"
 expect complaint("reuse 0") == "line 1: expected a number from 1 to 1000000000, but found '0'"
 
+test "a comment doesn't hide the ban that follows a CR" {
+  expect complaint(start + "# the observatory\rforbid 1 at 0,0\n")
+    == "line 4: this has a line break that isn't LF or CR LF"
+}
+
 test "damaged text is read or refused, with no panic" (position: u16, new_byte: u8?) {
   var input = copy "{start}forbid 2 5-7 at 1,0 to 2,-1\npin 4 9 at -1,0 # note\n".bytes
   index = Int(position) % input.size
