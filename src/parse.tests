@@ -141,6 +141,36 @@ test "a comment doesn't hide the ban that follows a CR" {
     == "line 4: this has a line break that isn't LF or CR LF"
 }
 
+// These are all the ways that Unicode has to end a line.
+table LineBreak | text: Str {
+  lf            | "\n"
+  cr_lf         | "\r\n"
+  cr            | "\r"
+  vertical      | "\u{b}"
+  form_feed     | "\u{c}"
+  next_line     | "\u{85}"
+  line          | "\u{2028}"
+  paragraph     | "\u{2029}"
+}
+
+test "however the lines end, each is read or the scenario is refused" (
+  drawn: List<(Statement, Bool, LineBreak)>,
+) {
+  var plain = "channels 16\nreuse 1\ndemand 1 at -4,-4 to 4,4\n", text = copy plain
+  for (statement, has_comment, ending) in drawn {
+    if complaint(plain + statement.line()) != "none" { continue }
+    plain += statement.line()
+    text += "{statement.line().trim()}{if has_comment { " # café" } else { "" }}{ending.text}"
+  }
+
+  scenario = parse(text) catch _ {
+    expect drawn.any(((_, _, ending)) => ending is not :lf | :cr_lf)
+    return
+  }
+
+  expect scenario == parse(plain)
+}
+
 test "damaged text is read or refused, with no panic" (position: u16, new_byte: u8?) {
   var input = copy "{start}forbid 2 5-7 at 1,0 to 2,-1\npin 4 9 at -1,0 # note\n".bytes
   index = Int(position) % input.size
