@@ -23,7 +23,8 @@
 - No number in a scenario may be beyond 1,000,000,000, which keeps the arithmetic exact. Only memory
   limits the size of the map, and the command exits with 102 if that runs out, unless the system
   kills it first.
-- A line ends with LF or CR LF. A CR by itself doesn't end a line, or a comment.
+- A line ends with LF or CR LF. Any other line break within a line, such as a CR by itself or
+  U+2028, is refused, even in a comment.
 - A `forbid` is refused if it names a channel that doesn't exist, or no cell of the map, since that's
   likely to be a typing mistake. Its area may reach past the map's edge.
 - A `lattice` is refused if its vectors lie on one line, or it repeats closer than the reuse distance.

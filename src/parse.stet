@@ -257,11 +257,21 @@ fn Draft.finish(take self) -> Scenario {
   scenario
 }
 
+// An editor may or may not start a new line at one of these, so it isn't safe to read it either
+// way: a comment could hide a line, or a line that was commented out could count.
+fn is_odd_line_break(char: Char) -> Bool {
+  char is '\r' | '\u{b}' | '\u{c}' | '\u{85}' | '\u{2028}' | '\u{2029}'
+}
+
 pub fn parse(text: Str) -> Scenario {
   var draft = Draft {}
   for index, source in text.lines() {
     (content, _) = source.cut('#')
     var line = Line { number: index + 1, words: content.words().list() }
+    if source.trim().chars.any(char => is_odd_line_break(char)) {
+      fail line.mistake("this has a line break that isn't LF or CR LF")
+    }
+
     if not line.is_done() { draft.add(edit line) }
   }
 

@@ -141,6 +141,8 @@ test "a comment doesn't hide the ban that follows a CR" {
     == "line 4: this has a line break that isn't LF or CR LF"
 }
 
+expect complaint(start + "\u{c}\n# A page break, or a spare CR, hides nothing.\r\r\n") == "none"
+
 // These are all the ways that Unicode has to end a line.
 table LineBreak | text: Str {
   lf            | "\n"
