@@ -2,8 +2,11 @@
 # Checks that no kind of scenario takes far longer than its size calls for. Each is compared with a
 # plain one, in processor time, so that the machine's speed and load don't matter.
 import os
+import random
 import resource
 import subprocess
+
+too_slow = []
 
 
 def seconds(text, exit_code=0):
@@ -21,7 +24,8 @@ def seconds(text, exit_code=0):
 def check(name, text, plain_seconds):
     times = seconds(text) / plain_seconds
     print(f"{name}: {times:.1f} times as long as the plain scenario")
-    assert times < 8, name
+    if times > 8:
+        too_slow.append(name)
 
 
 def check_bans(name, bans):
@@ -32,3 +36,12 @@ def check_bans(name, bans):
 
 
 check_bans("every other channel is banned", range(1, 400, 2))
+check_bans("a run of channels, one by one", [" ".join(map(str, range(1, 601)))])
+check_bans("a run of channels, backward", range(600, 0, -1))
+check_bans("the same ban again and again", ["5-9"] * 300)
+for seed in range(2):
+    rng = random.Random(seed)
+    firsts = [rng.randint(1, 1500) for _ in range(300)]
+    check_bans(f"drawn bans {seed}", [f"{first}-{first + rng.randint(0, 5)}" for first in firsts])
+
+assert not too_slow, too_slow
