@@ -1,8 +1,8 @@
 // Finds the closest reuse of a channel.
+import ./channels { Channel }
 import ./hex { Cell, max_number, steps }
 import ./nearby { Nearby, Reach, has_no_repeats }
 import ./plan { Plan }
-import ./scenario { Channel }
 
 pub data Pair { first: Cell, second: Cell }
 

@@ -1,7 +1,8 @@
 // Reads a scenario from its text. README.md describes the format.
+import ./channels { Span, is_in }
 import ./hex { Area, Cell, Coordinate, Count, Positive, max_number }
 import ./lattice { Lattice, of_vectors }
-import ./scenario { Mistake, Need, Pin, Scenario, Span, is_in }
+import ./scenario { Mistake, Need, Pin, Scenario }
 
 // The words of one line, which are read from left to right.
 type Line { number: Int, words: List<Str>, position: Size = 0 }
@@ -91,7 +92,7 @@ type Draft {
   pins: List<Pin> = [],
   given: GivenLattice? = none,
 }
-  claim every _, need in @needs { need.forbidden.is_empty() }
+  claim every _, need in @needs { need.forbidden.spans.is_empty() }
 
 fn Draft.set_demand(edit self, area: Area, demand: Count) {
   claim every cell: Cell {
@@ -144,7 +145,7 @@ spec fn have_same_demand(a: Map<Cell, Need>, b: Map<Cell, Need>) -> Bool {
 }
 
 spec fn is_forbidden(needs: Map<Cell, Need>, cell: Cell, channel: Int) -> Bool {
-  needs.get(cell) is some(need) and is_in(channel, need.forbidden)
+  needs.get(cell) is some(need) and is_in(channel, need.forbidden.spans)
 }
 
 spec fn Ban.covers(self, cell: Cell, channel: Int) -> Bool {
@@ -197,7 +198,7 @@ fn apply_ban(edit scenario: Scenario, ban: Ban) {
           or (cells[..done].has(other) and is_in(channel, ban.spans)))
     }
 
-    scenario.needs[cell].forbidden.extend(ban.spans)
+    scenario.needs[cell].forbidden.add_all(ban.spans)
   }
 }
 

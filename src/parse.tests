@@ -1,3 +1,4 @@
+import ./channels { ChannelSet }
 import ./drawn { Statement }
 
 const start = "channels 9\nreuse 3\ndemand 1 at 0,0 radius 1\n"
@@ -17,7 +18,8 @@ test "reads every kind of line, in any order" {
     reuse 3
     channels 9
     """)
-  forbidden: List<Span> = [Span { first: 2, last: 2 }, Span { first: 5, last: 7 }]
+  var forbidden = ChannelSet()
+  forbidden.add_all([Span { first: 2, last: 2 }, Span { first: 5, last: 7 }])
   left = Cell { q: -1, r: 0 }
   expect scenario == Scenario {
     channel_count: 9,
@@ -84,7 +86,7 @@ test "a drawn scenario is read as it was meant" (drawn: List<Statement>) {
   expect scenario.pins == pins and scenario.lattice == lattice
   expect scenario.needs.keys().sorted() == map
   for cell, need in scenario.needs {
-    forbidden = Set.of(channels.filter(channel => need.forbids(channel)))
+    forbidden = Set.of(channels.filter(channel => need.forbidden.has(channel)))
     expect asked_of(cell, drawn) == (need.demand, forbidden)
   }
 }
@@ -95,8 +97,8 @@ test "a ban covers just the cells of its area, however large that is" {
   expect scenario.needs.size == 37
   for cell, need in scenario.needs {
     distance = ((cell.q - 3).abs() + cell.r.abs() + (cell.q - 3 + cell.r).abs()) / 2
-    expect need.forbids(4) == (distance <= radius)
-    expect not need.forbids(3) and not need.forbids(5)
+    expect need.forbidden.has(4) == (distance <= radius)
+    expect not need.forbidden.has(3) and not need.forbidden.has(5)
   }
 }
 

@@ -1,7 +1,7 @@
 // Adds channels, a cell at a time, wherever a plan is still short.
+import ./channels { Channel }
 import ./hex { Cell, max_number, steps }
 import ./plan { Plan }
-import ./scenario { Channel, is_in }
 
 spec fn nobody_loses(before: Plan, after: Plan) -> Bool {
   every cell: Cell { after.channels(cell).size >= before.channels(cell).size }
@@ -43,13 +43,13 @@ fn first_free(plan: Plan, cell: Cell, start: Int) -> Channel? {
     }
   }
 
-  need = plan.scenario.needs[cell]
-  var channel = need.first_allowed(start)
+  forbidden = plan.scenario.needs[cell].forbidden
+  var channel = forbidden.first_outside(start)
   while channel <= plan.scenario.channel_count {
     decreases max_number - channel
 
     if plan.is_clear(cell, channel) { return channel }
-    channel = need.first_allowed(channel + 1)
+    channel = forbidden.first_outside(channel + 1)
   }
 
   none
@@ -197,7 +197,7 @@ fn make_room(edit plan: Plan, cell: Cell, edit stuck: Set<Cell>) -> Bool {
   while plan.unmet(cell) > 0 {
     decreases max_number + 1 - next
 
-    channel = plan.scenario.needs[cell].first_allowed(next)
+    channel = plan.scenario.needs[cell].forbidden.first_outside(next)
     if channel > plan.scenario.channel_count { break }
     next = channel + 1
     moves = moves_to_clear(plan, cell, channel, edit stuck) else continue

@@ -1,9 +1,11 @@
 // The repeating assignment: each group of a lattice is dealt channels of its own.
 import graph
+import ./channels { Channel }
 import ./hex { Cell, steps }
 import ./lattice { GroupId, Lattice }
 import ./plan { Plan }
-import ./scenario { Channel, Scenario }
+import ./scenario { Scenario }
+import ./tally { Tally }
 
 // The cells of the map that repeat one another, and the channels that they were dealt.
 pub data Group { cells: List<Cell>, channels: List<Channel> = [] }
@@ -73,17 +75,21 @@ fn slots_of(pattern: Pattern, scenario: Scenario) -> List<Slot> {
 // Says how badly each channel of the pool suits a group: 2 for each cell that a ban or a pin keeps
 // from having it, and 1 unless it's pinned in the group already.
 fn misfits(plan: Plan, group: Group, pool: [Channel], pinned: Set<Channel>) -> List<Int> {
-  needs = group.cells
-    .map(cell => (cell, plan.scenario.needs[cell]))
-    .filter(((_, need)) => need.demand > 0)
+  needs = group.cells.map(cell => plan.scenario.needs[cell])
+  tally = Tally(needs)
   pool.map(channel => {
-    is_pinned = pinned.has(channel)
-    left_out = needs.count(((cell, need)) => {
-      need.forbids(channel)
-        or (is_pinned and not plan.holds(cell, channel) and not plan.is_clear(cell, channel))
-    })
+    var left_out = tally.forbidding(channel), is_at_home = false
+    if pinned.has(channel) {
+      for index, cell in group.cells {
+        need = needs[index]
+        if plan.holds(cell, channel) {
+          is_at_home = true
+        } else if need.demand > 0 and not need.forbidden.has(channel) {
+          left_out += Int(not plan.is_clear(cell, channel))
+        }
+      }
+    }
 
-    is_at_home = is_pinned and group.cells.any(cell => plan.holds(cell, channel))
     2 * left_out + Int(not is_at_home)
   })
 }

@@ -1,8 +1,9 @@
 // A plan, and the rules that it keeps. Only this module can change one, so the code that chooses
 // channels can be as clever as it likes and still can't break a rule.
+import ./channels { Channel, is_in }
 import ./hex { Cell, steps }
 import ./nearby { Nearby, has_no_repeats }
-import ./scenario { Channel, Mistake, Pin, Scenario, is_in }
+import ./scenario { Mistake, Pin, Scenario }
 
 pub type Plan {
   pub readonly scenario: Scenario,
@@ -20,7 +21,7 @@ pub type Plan {
     if @holds(cell, channel) {
       channel <= @scenario.channel_count
         and @scenario.needs.get(cell) is some(need)
-        and every span in need.forbidden { channel < span.first or channel > span.last }
+        and every span in need.forbidden.spans { channel < span.first or channel > span.last }
     }
   }
 
@@ -127,7 +128,7 @@ pub fn Plan.blockers(self, cell: Cell, channel: Channel) -> List<Cell> {
 pub spec fn Plan.is_free(self, cell: Cell, channel: Channel) -> Bool {
   channel <= @scenario.channel_count
     and @scenario.needs.get(cell) is some(need)
-    and not is_in(channel, need.forbidden)
+    and not is_in(channel, need.forbidden.spans)
     and every other: Cell {
       if @holds(other, channel) { steps(cell, other) >= @scenario.reuse }
     }
@@ -152,7 +153,7 @@ pub fn Plan.refusal(self, cell: Cell, channel: Channel) -> Refusal? {
 
   need = @scenario.needs.get(cell) else return :off_the_map
   if channel > @scenario.channel_count { return :no_such_channel }
-  if need.forbids(channel) { return :forbidden }
+  if need.forbidden.has(channel) { return :forbidden }
   if not @is_clear(cell, channel) { return :too_close }
   if @unmet(cell) == 0 { return :demand_met }
   none
@@ -229,7 +230,9 @@ pub spec fn pins_keep_rules(scenario: Scenario) -> Bool {
     pin.channel <= scenario.channel_count
       and scenario.needs.get(pin.cell) is some(need)
       and pinned_in(scenario.pins, pin.cell).size <= need.demand
-      and (every span in need.forbidden { pin.channel < span.first or pin.channel > span.last })
+      and (every span in need.forbidden.spans {
+        pin.channel < span.first or pin.channel > span.last
+      })
       and every other in scenario.pins {
         if other.channel == pin.channel and other.cell != pin.cell {
           steps(pin.cell, other.cell) >= scenario.reuse

@@ -34,7 +34,7 @@ test "every rule holds, and no cell is short of a channel that it could take" (
     held = plan.channels(cell)
     close = cells.filter(other => other != cell and distance(cell, other) < reuse)
     allowed = List.filled_by(channel_count, index => index + 1).filter(channel => {
-      need.forbidden.all(span => channel < span.first or channel > span.last)
+      need.forbidden.spans.all(span => channel < span.first or channel > span.last)
         and close.all(other => not plan.channels(other).has(channel))
     })
 

@@ -1,12 +1,12 @@
 // Puts a plan into words and tables.
 import unicode
+import ./channels { Channel }
 import ./closest { closest_reuse }
 import ./hex { Cell }
 import ./honeycomb { Label }
 import ./pattern { Pattern }
 import ./plan { Plan }
 import ./planner { Solution }
-import ./scenario { Channel }
 
 // How one cell fared. Everything that's printed about a cell comes from this.
 data Outcome { cell: Cell, demand: Int, channels: List<Channel>, unmet: Int }
