@@ -25,6 +25,12 @@ fn ChannelSet.add(edit self, new: Span) {
     is_in(number, @spans) == (is_in(number, old @spans) or new.first <= number <= new.last)
   }
 
+  // Bans are mostly written in order, and on a large map a search is slow to reach memory.
+  if @spans.last() is some(highest) and highest.last + 1 < new.first {
+    @spans.push(new)
+    return
+  }
+
   // The spans from `start` up to `end` overlap or touch the new one, and become part of it.
   start = @spans.partition_point(span => span.last + 1 < new.first)
   end = @spans.partition_point(span => span.first <= new.last + 1)
