@@ -44,4 +44,15 @@ for seed in range(2):
     firsts = [rng.randint(1, 1500) for _ in range(300)]
     check_bans(f"drawn bans {seed}", [f"{first}-{first + rng.randint(0, 5)}" for first in firsts])
 
+
+def check_demand(name, demand_of):
+    """An uneven shortage costs about as much as an even one, where each cell tries each channel."""
+    setting = "channels 3200\nreuse 3\n"
+    lines = [f"demand {demand_of(q, r)} at {q},{r}\n" for q in range(10) for r in range(10)]
+    check(name, setting + "".join(lines), seconds(setting + "demand 550 at 0,0 to 9,9"))
+
+
+rng = random.Random(1)
+check_demand("every cell has its own demand", lambda q, r: rng.randint(0, 800))
+
 assert not too_slow, too_slow
