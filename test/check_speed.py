@@ -54,5 +54,10 @@ def check_demand(name, demand_of):
 
 rng = random.Random(1)
 check_demand("every cell has its own demand", lambda q, r: rng.randint(0, 800))
+check_demand("a busy town", lambda q, r: 2000 if 3 <= q <= 6 and 3 <= r <= 6 else 200)
+check_demand("demand that rises across the map", lambda q, r: 50 * (q + r))
+for number in range(4):
+    levels = [rng.randint(0, 1200) for _ in range(3)]
+    check_demand(f"drawn levels {number}", lambda q, r: rng.choice(levels))
 
 assert not too_slow, too_slow
