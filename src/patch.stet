@@ -130,9 +130,19 @@ spec fn is_moved(cell: Cell, moves: [Move]) -> Bool {
   any move in moves { move.cell == cell }
 }
 
+// Where each cell's search for a free channel has got to. A pass goes on from there, so a cell
+// tries each channel about once, however often it's asked to move. One that's freed behind its
+// search waits for the next pass.
+type Searches = Map<Cell, SearchStart>
+type SearchStart = Int where it >= 1
+
 // Returns the moves that would clear a channel around a cell, if all that block it can move.
-// `stuck` remembers the cells that had nowhere to go, which on a crowded map is nearly all.
-fn moves_to_clear(plan: Plan, cell: Cell, channel: Channel, edit stuck: Set<Cell>) -> List<Move>? {
+fn moves_to_clear(
+  plan: Plan,
+  cell: Cell,
+  channel: Channel,
+  edit searches: Searches,
+) -> List<Move>? {
   claim if result is some(moves) {
     moves.all_distinct(move => move.cell) and every move in moves { can_move(plan, move, channel) }
   }
@@ -153,13 +163,11 @@ fn moves_to_clear(plan: Plan, cell: Cell, channel: Channel, edit stuck: Set<Cell
       move.cell == blockers[index] and can_move(plan, move, channel)
     }
 
-    if blocker == cell or stuck.has(blocker) or plan.pinned.has((blocker, channel)) { return none }
-    to = first_free(plan, blocker, 1) else {
-      stuck.add(blocker)
-      return none
-    }
-
-    moves.push(Move { cell: blocker, to })
+    if blocker == cell or plan.pinned.has((blocker, channel)) { return none }
+    edit start = searches.get_or_insert(blocker, 1)
+    free = first_free(plan, blocker, start)
+    start = free else (plan.scenario.channel_count + 1)
+    moves.push(Move { cell: blocker, to: try free })
   }
 
   moves
@@ -189,7 +197,7 @@ fn move_aside(edit plan: Plan, moves: [Move], from: Channel) {
 }
 
 // Wins channels for a cell by moving its neighbors to others, and says whether it won any.
-fn make_room(edit plan: Plan, cell: Cell, edit stuck: Set<Cell>) -> Bool {
+fn make_room(edit plan: Plan, cell: Cell, edit searches: Searches) -> Bool {
   claim nobody_loses(old plan, plan)
   claim if result { plan.unmet(cell) < (old plan).unmet(cell) } else { identical(plan, old plan) }
 
@@ -200,7 +208,7 @@ fn make_room(edit plan: Plan, cell: Cell, edit stuck: Set<Cell>) -> Bool {
     channel = plan.scenario.needs[cell].forbidden.first_outside(next)
     if channel > plan.scenario.channel_count { break }
     next = channel + 1
-    moves = moves_to_clear(plan, cell, channel, edit stuck) else continue
+    moves = moves_to_clear(plan, cell, channel, edit searches) else continue
 
     move_aside(edit plan, moves, channel)
     prove plan.is_free(cell, channel)
@@ -245,7 +253,7 @@ pub fn patch(edit plan: Plan, cells: [Cell]) {
     spec filled = plan
 
     // A move may free a channel for others, so only a pass with no moves is the last.
-    var has_won = false, stuck = Set<Cell>()
+    var has_won = false, searches: Searches = Map()
     short = cells.filter(cell => plan.unmet(cell) > 0)
     for cell in short.sorted_by(cell => plan.channels(cell).size) {
       invariant has_won or identical(plan, filled)
@@ -254,7 +262,7 @@ pub fn patch(edit plan: Plan, cells: [Cell]) {
         any winner in cells { plan.unmet(winner) < start.unmet(winner) }
       }
 
-      if make_room(edit plan, cell, edit stuck) { has_won = true }
+      if make_room(edit plan, cell, edit searches) { has_won = true }
     }
 
     if not has_won { return }
