@@ -56,6 +56,11 @@ test "channels that are banned everywhere don't leave one group with nothing" {
   expect plan.scenario.needs.all((cell, _) => plan.channels(cell).size >= 1)
 }
 
+test "a small group isn't left with nothing so that a larger one can have two" {
+  plan = laid("channels 6\nreuse 2\ndemand 2 at 0,0 radius 1\nforbid 1-3 at 0,0 radius 1")
+  expect plan.scenario.needs.all((cell, _) => plan.channels(cell).size == 1)
+}
+
 test "deals more slots than fit in a batch" {
   expect laid("channels 1200\nreuse 2\ndemand 400 at 0,0 radius 1").total_unmet() == 0
 }
