@@ -1,3 +1,4 @@
+import ./drawn { Few, Shape, SmallChannel, Statement }
 import ./lattice { candidates }
 import ./parse { parse }
 
@@ -59,6 +60,32 @@ test "channels that are banned everywhere don't leave one group with nothing" {
 test "a small group isn't left with nothing so that a larger one can have two" {
   plan = laid("channels 6\nreuse 2\ndemand 2 at 0,0 radius 1\nforbid 1-3 at 0,0 radius 1")
   expect plan.scenario.needs.all((cell, _) => plan.channels(cell).size == 1)
+}
+
+test "no group goes without while another has two, one of which it could use" (
+  map: Shape,
+  more_demand: Few,
+  banned: (SmallChannel, Few),
+  statements: List<Statement>,
+) {
+  set_time_limit(120s)
+  var text = "channels 16\nreuse {each(2, 3)}\n" + Statement.demand(4, map).line()
+  text += "demand {2 + more_demand} at 0,0 radius 1\n"
+  text += "forbid {banned.0}-{banned.0 + banned.1} at 0,0 radius 20\n"
+  for statement in statements {
+    _ = Plan(parse(text + statement.line())) catch _ { continue }
+    text += statement.line()
+  }
+
+  scenario = parse(text)
+  start = Plan(scenario)
+  var plan = Plan(scenario), pattern = Pattern(candidates(scenario.reuse)[0], scenario)
+  pattern.lay(edit plan)
+  groups = pattern.groups.values()
+  spare = groups.filter(group => group.channels.size > 1).flat_map(group => group.channels)
+  for group in groups.filter(group => group.channels.is_empty()) {
+    expect group.cells.all(cell => spare.all(channel => start.refusal(cell, channel) is not none))
+  }
 }
 
 test "deals more slots than fit in a batch" {
