@@ -72,39 +72,51 @@ fn slots_of(pattern: Pattern, scenario: Scenario) -> List<Slot> {
   slots
 }
 
-// Says how badly each channel of the pool suits a group: 2 for each cell that a ban or a pin keeps
-// from having it, and 1 unless it's pinned in the group already.
-fn misfits(plan: Plan, group: Group, pool: [Channel], pinned: Set<Channel>) -> List<Int> {
-  needs = group.cells.map(cell => plan.scenario.needs[cell])
-  tally = Tally(needs)
+// How badly a channel suits a group.
+data Misfit {
+  cost: Int,  // 2 for each short cell that can't have it, and 1 unless it's pinned in the group
+  is_useless: Bool,  // Some cells are short, and no cell of the group would have it.
+}
+
+fn misfits(plan: Plan, group: Group, pool: [Channel], pinned: Set<Channel>) -> List<Misfit> {
+  short = group.cells.filter(cell => plan.unmet(cell) > 0)
+  tally = Tally(plan.scenario, short)
   pool.map(channel => {
-    var left_out = tally.forbidding(channel), is_at_home = false
-    if pinned.has(channel) {
-      for index, cell in group.cells {
-        need = needs[index]
-        if plan.holds(cell, channel) {
-          is_at_home = true
-        } else if need.demand > 0 and not need.forbidden.has(channel) {
-          left_out += Int(not plan.is_clear(cell, channel))
-        }
-      }
+    // A channel of the pool isn't dealt yet, so only a ban or a pin can stand in its way.
+    is_pinned = pinned.has(channel)
+    left_out = if is_pinned {
+      short.count(cell => not plan.holds(cell, channel) and plan.refusal(cell, channel) is not none)
+    } else {
+      tally.forbidding(channel)
     }
 
-    2 * left_out + Int(not is_at_home)
+    is_at_home = is_pinned and group.cells.any(cell => plan.holds(cell, channel))
+    Misfit {
+      cost: 2 * left_out + Int(not is_at_home),
+      is_useless: left_out > 0 and left_out == short.size and not is_at_home,
+    }
   })
 }
 
-// Returns a different channel of the pool for each slot, with the least misfit in all.
+// A cell's first channel matters most, and a group that's left with none outweighs anything else.
+// Finding it one changes at most two first slots and a later one, so it costs less than the
+// penalty.
+fn Slot.cost(self, misfit: Misfit, cell_count: Int) -> Int {
+  if @layer > 1 { return misfit.cost }
+  penalty = 6 * (2 * cell_count + 1)
+  2 * misfit.cost + if misfit.is_useless { penalty } else { 0 }
+}
+
+// Returns a different channel of the pool for each slot, with the least cost in all.
 fn match_up(plan: Plan, pattern: Pattern, slots: [Slot], pool: [Channel]) -> List<Channel> {
   pinned = Set.of(plan.scenario.pins.map(pin => pin.channel))
-  var by_group = Map<GroupId, List<Int>>(), costs = List<u32>()
+  var by_group = Map<GroupId, List<Misfit>>(), costs = List<u32>()
   for slot in slots {
     row = by_group.get_or_insert_by(
       slot.group,
       () => misfits(plan, pattern.groups[slot.group], pool, pinned),
     )
-    weight = if slot.layer == 1 { 2 } else { 1 }  // A cell's first channel matters most.
-    for misfit in row { costs.push(u32(weight * misfit)) }
+    for misfit in row { costs.push(u32(slot.cost(misfit, plan.scenario.needs.size))) }
   }
 
   var columns = graph.min_cost_assignment(slots.size, pool.size, costs)

@@ -1,18 +1,18 @@
 import ./drawn { Statement }
 import ./parse { parse }
 
-fn needs_of(statements: [Statement]) -> List<Need> {
-  lines = statements
-    .filter(each_one => each_one is :demand(_, _) | :forbid(_, _))
-    .map(kept => kept.line())
-  parse("channels 20\nreuse 1\ndemand 1 at -4,-4 to 4,4\n" + lines.join("")).needs.values()
+fn scenario_of(statements: [Statement]) -> Scenario {
+  kept = statements.filter(statement => statement is :demand(_, _) | :forbid(_, _))
+  lines = kept.map(statement => statement.line())
+  parse("channels 20\nreuse 1\ndemand 1 at -4,-4 to 4,4\n" + lines.join(""))
 }
 
 test "agrees with asking every cell" (statements: List<Statement>) {
-  needs = needs_of(statements)
-  tally = Tally(needs)
+  scenario = scenario_of(statements)
+  cells = scenario.needs.keys().filter(cell => scenario.needs[cell].demand > 0)
+  tally = Tally(scenario, cells)
   for channel in 1..=20 {
     expect tally.forbidding(channel)
-      == needs.count(need => need.demand > 0 and need.forbidden.has(channel))
+      == cells.count(cell => scenario.needs[cell].forbidden.has(channel))
   }
 }
