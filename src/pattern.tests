@@ -88,6 +88,14 @@ test "no group goes without while another has two, one of which it could use" (
   }
 }
 
+test "finds the channels that aren't banned, however high they are" {
+  plan = laid(
+    "channels 2007\nreuse 3\ndemand 1 at 0,0 radius 10\nforbid 1-2000 at 0,0 radius 10\n"
+      + "pin 2005 at 1,1\npin 2001 at -3,2"
+  )
+  expect plan.total_unmet() == 0
+}
+
 test "deals more slots than fit in a batch" {
   expect laid("channels 1200\nreuse 2\ndemand 400 at 0,0 radius 1").total_unmet() == 0
 }
