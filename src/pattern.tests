@@ -1,4 +1,4 @@
-import ./drawn { Few, Shape, SmallChannel, Statement }
+import ./drawn { Few, Shape, SmallChannel, Spot, Statement }
 import ./lattice { candidates }
 import ./parse { parse }
 
@@ -94,6 +94,32 @@ test "finds the channels that aren't banned, however high they are" {
       + "pin 2005 at 1,1\npin 2001 at -3,2"
   )
   expect plan.total_unmet() == 0
+}
+
+type Gap = Int where 1 <= it <= 100_000_000
+
+test "finds a pattern that suits the pins and bans, whatever its channels' numbers" (
+  gaps: [Gap; 7],
+  pinned: List<Spot>,
+  is_rest_banned: Bool,
+) {
+  // Each of the seven groups has a channel. The rest may be banned in all but two corners.
+  var text = "channels 1000000000\nreuse 3\ndemand 1 at -4,-4 to 4,4\n", owned = List<Int>()
+  for gap in gaps {
+    previous = owned.last() else 0
+    owned.push(previous + gap)
+    if is_rest_banned and gap > 1 {
+      text += "forbid {previous + 1}-{previous + gap - 1} at 0,0 radius 7\n"
+    }
+  }
+
+  if is_rest_banned { text += "forbid {owned[6] + 1}-1000000000 at 0,0 radius 8\n" }
+  for spot in pinned {
+    text += "pin {owned[(spot.q + 5 * spot.r).floor_mod(7)]} at {spot.cell()}\n"
+  }
+
+  plan = laid(text)
+  expect plan.total_unmet() == 0 and plan.channels_in_use().size == 7
 }
 
 test "deals more slots than fit in a batch" {
