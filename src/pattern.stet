@@ -72,6 +72,10 @@ fn slots_of(pattern: Pattern, scenario: Scenario) -> List<Slot> {
   slots
 }
 
+fn pinned_channels(plan: Plan) -> Set<Channel> {
+  Set.of(plan.scenario.pins.map(pin => pin.channel))
+}
+
 // How badly a channel suits a group.
 data Misfit {
   cost: Int,  // 2 for each short cell that can't have it, and 1 unless it's pinned in the group
@@ -109,7 +113,7 @@ fn Slot.cost(self, misfit: Misfit, cell_count: Int) -> Int {
 
 // Returns a different channel of the pool for each slot, with the least cost in all.
 fn match_up(plan: Plan, pattern: Pattern, slots: [Slot], pool: [Channel]) -> List<Channel> {
-  pinned = Set.of(plan.scenario.pins.map(pin => pin.channel))
+  pinned = pinned_channels(plan)
   var by_group = Map<GroupId, List<Misfit>>(), costs = List<u32>()
   for slot in slots {
     row = by_group.get_or_insert_by(
@@ -147,21 +151,36 @@ fn prefer_low_columns(edit columns: List<Int>, column_count: Size, cost: fn(Int,
 }
 
 // Matching takes cubic time, so a very long queue is dealt in batches, each from a pool of the
-// lowest channels that are left.
+// best channels that are left.
 const batch_size = 512
 const pool_size = 2 * batch_size
+
+// Returns the best `count` channels to deal, if there are so many. Those that the fewest cells
+// forbid come first, and among equals the pinned ones, and then the lowest.
+fn best_channels(plan: Plan, count: Int) -> List<Channel> {
+  tally = Tally(plan.scenario, plan.scenario.needs.keys().filter(cell => plan.unmet(cell) > 0))
+  pinned = pinned_channels(plan)
+  others = tally.least_forbidden(count).filter(channel => not pinned.has(channel))
+  var channels = pinned.keys().sorted() + others
+  channels.sort_by(channel => tally.forbidding(channel))
+  channels.truncate(count)
+  channels
+}
 
 // Deals channels to the groups, and assigns each to every cell of its group that can take it.
 pub fn Pattern.lay(edit self, edit plan: Plan) {
   claim every cell: Cell { @has(cell) == (old self).has(cell) }
 
-  var pool = List<Channel>(), next = 1
-  for batch in slots_of(self, plan.scenario).chunks(batch_size) {
-    while pool.size < pool_size and next <= plan.scenario.channel_count {
-      pool.push(next)
+  slots = slots_of(self, plan.scenario)
+  supply = best_channels(plan, slots.size + pool_size)
+  var pool = List<Channel>(), next = 0
+  for batch in slots.chunks(batch_size) {
+    while pool.size < pool_size and next < supply.size {
+      pool.push(supply[next])
       next += 1
     }
 
+    pool.sort()
     dealt = match_up(plan, self, batch, pool)
     pool.retain(channel => not dealt.has(channel))
     for index, slot in batch {

@@ -1,16 +1,17 @@
 // Counts how many cells forbid each channel. The work grows with the bans, and not with the
 // channels.
-import ./channels { Channel }
+import ./channels { Channel, Span }
 import ./hex { Cell }
 import ./scenario { Scenario }
 
-// This many cells forbid each channel from `first` up to the next band.
-data Band { first: Int, count: Int }
+// This many cells forbid each channel of the span.
+data Band { span: Span, count: Int }
 
+// The bands are in order, and cover every channel.
 pub type Tally { bands: List<Band> }
 
 pub fn Tally.new(scenario: Scenario, cells: [Cell]) -> Tally {
-  var changes = Map<Int, Int>.of_pairs([(1, 0)])
+  var changes = Map<Int, Int>.of_pairs([(1, 0), (scenario.channel_count + 1, 0)])
   for cell in cells {
     for span in scenario.needs[cell].forbidden.spans {
       changes.get_or_insert(span.first, 0) += 1
@@ -18,15 +19,31 @@ pub fn Tally.new(scenario: Scenario, cells: [Cell]) -> Tally {
     }
   }
 
+  edges = changes.keys().sorted()
   var bands = List<Band>(), count = 0
-  for first in changes.keys().sorted() {
+  for index in 1..edges.size {
+    first = edges[index - 1]
     count += changes[first]
-    bands.push(Band { first, count })
+    bands.push(Band { span: Span { first, last: edges[index] - 1 }, count })
   }
 
   Tally { bands }
 }
 
 pub fn Tally.forbidding(self, channel: Channel) -> Int {
-  @bands[@bands.partition_point(band => band.first <= channel) - 1].count
+  @bands[@bands.partition_point(band => band.span.last < channel)].count
+}
+
+// Returns up to `limit` channels, starting with those that the fewest cells forbid. Among equals,
+// the lowest come first.
+pub fn Tally.least_forbidden(self, limit: Int) -> List<Channel> {
+  var channels = List<Channel>()
+  for band in @bands.sorted_by(band => band.count) {
+    for channel in band.span.first..=band.span.last {
+      if channels.size == limit { return channels }
+      channels.push(channel)
+    }
+  }
+
+  channels
 }

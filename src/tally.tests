@@ -7,7 +7,9 @@ fn scenario_of(statements: [Statement]) -> Scenario {
   parse("channels 20\nreuse 1\ndemand 1 at -4,-4 to 4,4\n" + lines.join(""))
 }
 
-test "agrees with asking every cell" (statements: List<Statement>) {
+type Limit = Int where 0 <= it <= 25
+
+test "agrees with asking every cell" (statements: List<Statement>, limit: Limit) {
   scenario = scenario_of(statements)
   cells = scenario.needs.keys().filter(cell => scenario.needs[cell].demand > 0)
   tally = Tally(scenario, cells)
@@ -15,4 +17,8 @@ test "agrees with asking every cell" (statements: List<Statement>) {
     expect tally.forbidding(channel)
       == cells.count(cell => scenario.needs[cell].forbidden.has(channel))
   }
+
+  in_order =
+    List<Channel>.filled_by(20, index => index + 1).sorted_by(channel => tally.forbidding(channel))
+  expect tally.least_forbidden(limit) == in_order.first_items(limit)
 }
