@@ -66,6 +66,9 @@ test "the largest numbers take no longer than small ones" {
   expect outcome("channels 2\nreuse 1\ndemand 1000000000 at 0,0") == "[[1, 2]]"
   expect outcome("channels 1000000000\nreuse 2\ndemand 2 at 0,0\nforbid 1-999999999 at 0,0")
     == "[[1000000000]]"
+  expect outcome(
+    "channels 1000000000\nreuse 2\ndemand 1000000000 at 0,0\nforbid 2-1000000000 at 0,0"
+  ) == "[[1]]"
 }
 
 test "a channel for each group and each unit of the highest demand is always enough" (
