@@ -71,6 +71,18 @@ test "the largest numbers take no longer than small ones" {
   ) == "[[1]]"
 }
 
+type Vast = Int where 1_000_000 <= it <= 1_000_000_000
+
+test "a vast demand costs no time if few channels are allowed" (
+  demand: Vast,
+  first: Vast,
+  more: Few,
+) {
+  last = min(first + more, 1_000_000_000)
+  text = "channels {last}\nreuse 2\ndemand {demand} at 0,0\nforbid 1-{first - 1} at 0,0"
+  expect outcome(text) == "[{List.filled_by(last - first + 1, index => first + index)}]"
+}
+
 test "a channel for each group and each unit of the highest demand is always enough" (
   areas: List<(Few, Small, Small, Few)>,
 ) {
