@@ -56,9 +56,9 @@ data Slot { group: GroupId, layer: Int, takers: Int }
 
 // Returns at most one slot for each channel. Every group gets one before any gets a second, and if
 // the channels run out, they go to the groups where most cells want them.
-fn slots_of(pattern: Pattern, scenario: Scenario) -> List<Slot> {
+fn slots_of(pattern: Pattern, scenario: Scenario, layer_count: Int) -> List<Slot> {
   var slots = List<Slot>()
-  for layer in 1..=usual_demand(scenario) {
+  for layer in 1..=layer_count {
     if slots.size >= scenario.channel_count { break }
     wanted = pattern.groups.map((id, group) => {
       takers = group.cells.count(cell => scenario.needs[cell].demand >= layer)
@@ -157,8 +157,7 @@ const pool_size = 2 * batch_size
 
 // Returns the best `count` channels to deal, if there are so many. Those that the fewest cells
 // forbid come first, and among equals the pinned ones, and then the lowest.
-fn best_channels(plan: Plan, count: Int) -> List<Channel> {
-  tally = Tally(plan.scenario, plan.scenario.needs.keys().filter(cell => plan.unmet(cell) > 0))
+fn best_channels(plan: Plan, tally: Tally, count: Int) -> List<Channel> {
   pinned = pinned_channels(plan)
   others = tally.least_forbidden(count).filter(channel => not pinned.has(channel))
   var channels = pinned.keys().sorted() + others
@@ -171,8 +170,10 @@ fn best_channels(plan: Plan, count: Int) -> List<Channel> {
 pub fn Pattern.lay(edit self, edit plan: Plan) {
   claim every cell: Cell { @has(cell) == (old self).has(cell) }
 
-  slots = slots_of(self, plan.scenario)
-  supply = best_channels(plan, slots.size + pool_size)
+  needy = @cells().filter(cell => plan.scenario.needs[cell].demand > 0)
+  tally = Tally(plan.scenario, needy)
+  slots = slots_of(self, plan.scenario, min(usual_demand(plan.scenario), tally.usable_count()))
+  supply = best_channels(plan, tally, slots.size + pool_size)
   var pool = List<Channel>(), next = 0
   for batch in slots.chunks(batch_size) {
     while pool.size < pool_size and next < supply.size {

@@ -8,7 +8,7 @@ import ./scenario { Scenario }
 data Band { span: Span, count: Int }
 
 // The bands are in order, and cover every channel.
-pub type Tally { bands: List<Band> }
+pub type Tally { cell_count: Size, bands: List<Band> }
 
 pub fn Tally.new(scenario: Scenario, cells: [Cell]) -> Tally {
   var changes = Map<Int, Int>.of_pairs([(1, 0), (scenario.channel_count + 1, 0)])
@@ -27,11 +27,17 @@ pub fn Tally.new(scenario: Scenario, cells: [Cell]) -> Tally {
     bands.push(Band { span: Span { first, last: edges[index] - 1 }, count })
   }
 
-  Tally { bands }
+  Tally { cell_count: cells.size, bands }
 }
 
 pub fn Tally.forbidding(self, channel: Channel) -> Int {
   @bands[@bands.partition_point(band => band.span.last < channel)].count
+}
+
+// Returns the number of channels that at least one of the cells allows.
+pub fn Tally.usable_count(self) -> Int {
+  usable = @bands.filter(band => band.count < @cell_count)
+  usable.sum(band => band.span.last - band.span.first + 1)
 }
 
 // Returns up to `limit` channels, starting with those that the fewest cells forbid. Among equals,

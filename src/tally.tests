@@ -20,5 +20,6 @@ test "agrees with asking every cell" (statements: List<Statement>, limit: Limit)
 
   in_order =
     List<Channel>.filled_by(20, index => index + 1).sorted_by(channel => tally.forbidding(channel))
+  expect tally.usable_count() == in_order.count(channel => tally.forbidding(channel) < cells.size)
   expect tally.least_forbidden(limit) == in_order.first_items(limit)
 }
