@@ -30,6 +30,11 @@ test "the space between distant cells is left out" {
   expect lines[1] == "q from 0 to 0" and lines[14] == "q from {far} to {far}"
 }
 
+test "the space between distant columns is left out, however wide the page is" {
+  labels = [label(0, 0, "1"), label(100_000, 0, "2")]
+  expect draw(labels, Int.max_value()).size == draw(labels, 80).size
+}
+
 test "a label that's too long is drawn briefly" {
   crowded = label(0, 0, "10 11 12 13 14 15 16 17 18 19 20")
   expect not crowded.fits() and label(0, 0, "10 11 12 13 14 15 16 17 18 19").fits()
