@@ -52,3 +52,20 @@ test "every cell is drawn once, within the page" (places: List<(Small, Small)>, 
   words = text.replace("/", " ").replace("\\", " ").words().map(word => "{word}")
   expect labels.all(each_label => words.count(word => word == "{each_label.cell}") == 1)
 }
+
+type Spread = Int where 1 <= it <= 10_000
+type AnyWidth = Int where it >= 1
+
+test "a drawing is only as wide as its cells call for, on any page" (
+  places: List<(Small, Small)>,
+  spread: Spread,
+  width: AnyWidth,
+) {
+  labels = Set.of(places).keys().sorted().map(((q, r)) => label(q * spread, r * spread, "x"))
+  columns = Set.of(labels.map(each_label => each_label.cell.q))
+  text = draw(labels, width)
+  expect text.count("x") == labels.size
+
+  // A column is under 20 characters wide, and may have 100 empty ones beside it.
+  expect text.lines().all(line => line.size <= columns.size * 101 * 20)
+}
