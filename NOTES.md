@@ -35,3 +35,5 @@
 - If several pairs tie for a channel's closest reuse, one is printed.
 - In the drawing, a `:` stands for empty rows. A cell with too many channels to draw shows their count,
   as in `(15)`, and is listed under the map.
+- A strip of the drawing ends before a gap of more than 100 empty columns, whatever `--width` allows.
+  It always has at least one column, even if that's wider than `--width`.

@@ -78,6 +78,20 @@ fn Canvas.text(self) -> Text {
   text
 }
 
+// The most empty columns that are drawn side by side, since cells may be very far apart.
+const widest_gap = 100
+
+// Returns the labels that go in one strip with the first.
+fn first_strip(labels: [Label], column_count: Int) -> [Label] {
+  for index in 1..labels.size {
+    q = labels[index].cell.q
+    gap = q - labels[index - 1].cell.q - 1
+    if q - labels[0].cell.q >= column_count or gap > widest_gap { return labels[..index] }
+  }
+
+  labels
+}
+
 // Draws labels that are in order of q. A map that's wider than the page is cut into strips.
 pub fn draw(labels: [Label], page_width: Int) -> Text {
   width = width_for(labels)
@@ -85,14 +99,15 @@ pub fn draw(labels: [Label], page_width: Int) -> Text {
   var text = "", start = 0
   while start < labels.size {
     left = labels[start].cell.q
-    size = labels[start..].partition_point(label => label.cell.q - left < column_count)
-    strip = labels[start..start + size]
-    if size < labels.size { text.add("\nq from {left} to {strip[size - 1].cell.q}\n") }
+    strip = first_strip(labels[start..], column_count)
+    if strip.size < labels.size {
+      text.add("\nq from {left} to {strip[strip.size - 1].cell.q}\n")
+    }
 
     var canvas = Canvas {}
     for label in strip { canvas.draw(label, label.cell.q - left, width) }
     text.add(canvas.text())
-    start += size
+    start += strip.size
   }
 
   text

@@ -35,6 +35,11 @@ test "the space between distant columns is left out, however wide the page is" {
   expect draw(labels, Int.max_value()).size == draw(labels, 80).size
 }
 
+test "a gap of 100 columns is drawn, and a wider one starts a new strip" {
+  (q, strips) = each((101, 0), (102, 2))
+  expect draw([label(0, 0, "1"), label(q, 0, "2")], 10_000).count("q from") == strips
+}
+
 test "a label that's too long is drawn briefly" {
   crowded = label(0, 0, "10 11 12 13 14 15 16 17 18 19 20")
   expect not crowded.fits() and label(0, 0, "10 11 12 13 14 15 16 17 18 19").fits()
