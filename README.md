@@ -10,7 +10,8 @@ is higher. It prints the map, the closest reuse of each channel and any demand l
     out/hexplan --width 40 examples/city.txt    # cut the drawing into strips this wide (100 by default)
 
 It exits with 0 if it printed a plan, even one that leaves demand unmet. It exits with 1 for a mistake
-in the scenario, 2 for a wrong option or a file that it can't read, and 3 if output was lost.
+in the scenario, 2 for a wrong option or a file that it can't read, and 3 if output was lost. A closed
+pipe, as with `| head`, ends it quietly with 141.
 
 ## An example
 
@@ -74,7 +75,7 @@ to R leads down. A `#` starts a comment.
 |-|-|
 | `channels 12` | The channels are 1 to 12. This is required. |
 | `reuse 3` | Cells that share a channel are at least 3 steps apart. This is required. |
-| `demand 2 at AREA` | These cells are on the map, and need 2 channels each. A later line replaces an earlier demand. |
+| `demand 2 at AREA` | These cells are on the map, and need 2 channels each. A later line replaces an earlier demand. At least one is required. |
 | `forbid 2 5-7 at AREA` | These cells can't use channels 2, 5, 6 or 7. |
 | `pin 4 9 at 0,0` | This cell keeps channels 4 and 9, which count toward its demand. |
 | `lattice 2,1 -1,3` | The pattern repeats along these vectors. Without this line, the command finds them. |
@@ -92,7 +93,8 @@ R lie between two corners' (`0,0 to 5,2`).
 
 If demand is left unmet, it tries up to two more lattices, and keeps the best plan. That may not be
 the best possible. With 24 channels, 10,000 cells take about 0.1 s, and a million take about 20 s
-and 1 GB. A shortage all over the map takes several times longer.
+and 1 GB. A shortage all over the map takes 5 to 20 times as long, and then the time also grows in step
+with the channels.
 
 ## What's proved, and what's tested
 
@@ -101,7 +103,8 @@ the plan is put into text. They cover runs that finish, and not one that runs ou
 
 Proved, of the scenario:
 
-- A demand is set in just the cells of its area, and replaces what they had.
+- A demand is set in just the cells of its area, and replaces what they had. That an area means what
+  this page says is only tested.
 - Once all lines are read, a cell forbids just the channels of the bans that cover it. The demand,
   the pins and the other settings are passed on unchanged.
 - At that stage, it's refused just if a required line is missing, a ban names a channel that doesn't
@@ -130,8 +133,11 @@ Only tested:
   200 scenarios with every kind of line, and checks the output against the rules, with none of the
   program's code. That includes the pattern, the marks and the unused channels. It also checks that
   shuffling the lines changes nothing, and that a line which breaks a rule is refused by its number.
+- That no line is lost, however the lines end, and that the space between distant cells isn't drawn.
 - That the pattern is laid and neighbors are moved, and so how good the plan is. With no pins or
-  bans, a channel for each group and each unit of the highest demand meets all demand.
+  bans, a channel for each group and each unit of the highest demand meets all demand. No group is dealt
+  none while another has two, one of which it could use. Channels with high numbers are dealt too.
+- Speed. test/check_speed.py checks that many bans, or uneven demand, cost little extra time.
 - That the lattices keep the reuse distance, and that the first has the fewest groups possible. A
   mistake there could make a worse plan, but not one that breaks a rule above.
 - That the steps other than patching end, and don't panic.
