@@ -1,21 +1,7 @@
 # Notes
 
 ## Open questions
-- **Who chooses the two lattice vectors?** SPEC.md can be read either way. The command finds them,
-  unless the scenario gives its own.
-- **Is the reuse distance itself far enough?** Yes: SPEC.md only rules out cells that are *closer*.
-  With a distance of 3, cells 3 steps apart may share a channel.
-- **What if the pins break a rule?** A pin may be forbidden in its cell, too close to another pin, or
-  one more than its cell's demand. No plan could keep every rule then, so the scenario is refused.
-- **Must the unmet demand be the least possible?** SPEC.md doesn't ask for that, and the problem is
-  NP-hard. The command makes a good plan, and doesn't promise the best.
-- **Should a cell with no channel take one from neighbors that have several?** Today it doesn't, since
-  patching never costs a cell a channel. With `channels 4`, `reuse 2`, `demand 2 at 0,0 radius 1`,
-  `forbid 1-2 at 1,0` and `forbid 3-4 at 0,-1`, cell 1,0 gets none, and two of its neighbors get 1 and
-  4. Taking 4 from them would serve every cell, but leave more demand unmet in all.
-- **Should a map's size have a limit?** SPEC.md gives none, so only memory limits it. A mistyped
-  `radius 10000` asks for 300 million cells and takes gigabytes each second, so the system may kill the
-  command before it can exit with 102. A limit would refuse that line by its number.
+None.
 
 ## Rules that must always hold
 1. Two cells closer than the reuse distance never share a channel, measured in exact hexagonal steps.
@@ -24,10 +10,25 @@
 4. Assigned and unmet channels add up to each cell's demand.
 5. No cell is left short while there's a channel that it could simply take.
 6. The closest reuse that's printed for a channel really is its closest.
+7. No printed plan has a dark cell that can take a channel. A cell is *dark* if its demand is at least
+   1 and it has no channel. It *can take* a channel that exists and that it doesn't forbid, if every
+   cell closer than the reuse distance that has the channel has it unpinned, and has another too.
+8. Serving a dark cell never leaves another cell dark.
+9. A scenario is refused for its size just if its map would have more than 2,000,000 cells.
 
 ## Other rules
+- The command finds the two lattice vectors, unless the scenario gives its own.
+- The reuse distance itself is far enough. With a distance of 3, cells 3 steps apart may share a channel.
+- A scenario is refused if a pin is forbidden in its cell, too close to another pin, or one more than
+  its cell's demand, since no plan could keep every rule then.
+- The unmet demand needn't be the least possible. The command makes a good plan, and doesn't promise
+  the best.
 - Steps are counted straight across the grid, even over cells that aren't on the map.
 - No number in a scenario may be beyond 1,000,000,000, which keeps the arithmetic exact.
+- The first `demand` line that would bring the map above 2,000,000 cells is refused by its number. A
+  cell counts once, even if its demand is 0. Refusing an area of any size takes no more time or memory
+  than reading the largest map. A `forbid` adds no cells, so this doesn't limit its area.
+- An area that reaches a coordinate beyond 1,000,000,000 is refused for that, and not for its size.
 - The command exits with 102 if memory runs out, unless the system kills it first.
 - A line ends with LF or CR LF. Any other line break within a line, such as a CR by itself or
   U+2028, is refused, even in a comment.
@@ -36,10 +37,17 @@
 - A `lattice` is refused if its vectors lie on one line, or it repeats closer than the reuse distance.
 - Only the order of `demand` lines that overlap changes the plan. The same pin given twice counts once.
 - When channels are scarce, every group is dealt one before any is dealt a second, and the groups with
-  the most cells to serve come first. A group that's dealt none gets only what can be patched in.
+  the most cells to serve come first. A group that's dealt none gets only what can be patched in, or
+  what its dark cells can take.
 - Channels are matched to groups 1,024 at a time, starting with those that the fewest cells forbid. So
   with more channels than that, a group may miss one that suits it, unless it's patched in.
 - Patching may move a cell off its pattern's channel, but never leaves it with fewer channels.
+- Dark cells are served once the plan is chosen and patched, even if more demand is then unmet. Each
+  takes one channel: the one that the fewest cells must give up, and the lowest among equals.
+- Dark cells take their turns a group at a time, from 0,0 outward. When all have had a turn, what they
+  freed is patched in, and those that are still dark try again.
+- Serving dark cells doesn't change the lattice or the Pattern table. A taken channel has a `+` unless
+  it was dealt to that cell's group.
 - If several pairs tie for a channel's closest reuse, one is printed.
 - In the drawing, a `:` stands for empty rows. A cell with too many channels to draw shows their count,
   as in `(15)`, and is listed under the map.
