@@ -83,6 +83,10 @@ to R leads down. A `#` starts a comment.
 An AREA is one cell (`0,0`), all cells within some steps of one (`0,0 radius 4`), or all whose Q and
 R lie between two corners' (`0,0 to 5,2`).
 
+A map has at most 2,000,000 cells, and the first `demand` line that would bring it above that is a
+mistake. A cell counts once, however many lines cover it, and counts even if its demand is 0. A
+`forbid` adds no cells, so its area may be of any size.
+
 ## How it plans
 
 1. The pins go in first.

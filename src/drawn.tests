@@ -17,7 +17,7 @@ pub fn distance(a: Cell, b: Cell) -> Int {
 
 pub type Shape = single(Spot) | disc(Spot, radius: Few) | block(Spot, Spot)
 
-fn Shape.words(self) -> Text {
+pub fn Shape.words(self) -> Text {
   match self {
     :single(spot) => "{spot.cell()}"
     :disc(center, radius) => "{center.cell()} radius {radius}"

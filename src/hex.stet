@@ -74,7 +74,7 @@ pub fn Area.cells(self) -> List<Cell> {
   }
 
   var cells = List<Cell>()
-  cells.reserve(@cell_count())  // An area that can't fit in memory fails here, and not slowly.
+  cells.reserve(@cell_count())
 
   for q in low.q..high.q + 1 {
     for r in low.r..high.r + 1 {

@@ -90,6 +90,36 @@ test "a scenario that's wrong or can't be read prints no plan" with scenarios {
   })
 }
 
+test "a map that's too large is refused, but a ban may be of any size" with scenarios {
+  stdout = """
+    1 cell, 2 channels, reuse distance 2
+    Demand 1 = 1 assigned + 0 unmet
+
+    Pattern: repeats along 1,1 and -1,2 in 3 groups
+    group of  cells  channels
+    0,0           1  2
+
+    Map (* pinned, + patched in)
+    cell  demand  assigned  unmet  channels
+    0,0        1         1      0  2
+
+    Closest reuse
+    channel  cells  steps  between
+          2      1      -  not reused
+    Unused channels: 1
+
+    Unmet demand: none
+
+    """
+
+  with_tool(() => {
+    expect run_command("", input: "channels 12\nreuse 3\ndemand 1 at 0,0 radius 10000\n")
+      == refused(1, "line 3: the map would have more than 2,000,000 cells")
+    input = "channels 2\nreuse 2\ndemand 1 at 0,0\nforbid 1 at 0,0 radius 1000000000\n"
+    expect run_command("--list", input: input) == CommandResult { stdout }
+  })
+}
+
 test "a reader that goes away ends the tool with 141" with scenarios {
   with_tool(() => {
     process = start_command("strip")

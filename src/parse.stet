@@ -4,6 +4,8 @@ import ./hex { Area, Cell, Coordinate, Count, Positive, max_number }
 import ./lattice { Lattice, of_vectors }
 import ./scenario { Mistake, Need, Pin, Scenario }
 
+const max_cells = 2_000_000
+
 // The words of one line, which are read from left to right.
 type Line { number: Int, words: List<Str>, position: Size = 0 }
 
@@ -94,11 +96,16 @@ type Draft {
 }
   claim every _, need in @needs { need.forbidden.spans.is_empty() }
 
-fn Draft.set_demand(edit self, area: Area, demand: Count) {
-  claim every cell: Cell {
-    @needs.get(cell) == if area.has(cell) { Need { demand } } else { (old @needs).get(cell) }
+// Returns false, with the work half done, if the map would have more than `limit` cells. Neither
+// the map nor the list of the area's cells ever gets longer than that.
+fn Draft.set_demand(edit self, area: Area, demand: Count, limit: Size) -> Bool {
+  claim if result {
+    every cell: Cell {
+      @needs.get(cell) == if area.has(cell) { Need { demand } } else { (old @needs).get(cell) }
+    }
   }
 
+  if area.cell_count() > limit { return false }
   cells = area.cells()
   for done, cell in cells {
     invariant every other: Cell {
@@ -106,8 +113,11 @@ fn Draft.set_demand(edit self, area: Area, demand: Count) {
         == if cells[..done].has(other) { Need { demand } } else { (old @needs).get(other) }
     }
 
+    if @needs.size == limit and not @needs.has(cell) { return false }
     @needs[cell] = Need { demand }
   }
+
+  true
 }
 
 fn Draft.add(edit self, edit line: Line) {
@@ -125,7 +135,9 @@ fn Draft.add(edit self, edit line: Line) {
   } else if line.accept("demand") {
     demand = line.count()
     if not line.accept("at") { fail line.expected("'at'") }
-    @set_demand(line.area(), demand)
+    if not @set_demand(line.area(), demand, max_cells) {
+      fail line.mistake("the map would have more than {max_cells.with_commas()} cells")
+    }
   } else if line.accept("forbid") {
     spans = line.list_before_at("a channel or a range such as 3-5", word => to_span(word))
     @bans.push(Ban { spans, area: line.area(), line_number: line.number })

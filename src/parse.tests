@@ -1,5 +1,5 @@
 import ./channels { ChannelSet }
-import ./drawn { Statement }
+import ./drawn { Shape, Statement }
 
 const start = "channels 9\nreuse 3\ndemand 1 at 0,0 radius 1\n"
 
@@ -100,6 +100,33 @@ test "a ban covers just the cells of its area, however large that is" {
     expect need.forbidden.has(4) == (distance <= radius)
     expect not need.forbidden.has(3) and not need.forbidden.has(5)
   }
+}
+
+test "an area of any size is refused at once if it's too large for a map" {
+  area = each(
+    "0,0 radius 816",
+    "0,0 radius 10000",
+    "0,0 radius 1000000000",
+    "0,0 to 2000000,0",
+    "1000000000,-1000000000 to -1000000000,1000000000",
+  )
+  expect complaint("{start}demand {each(0, 1)} at {area}\ndemand 1 at 0,0 radius 10000")
+    == "line 4: the map would have more than 2,000,000 cells"
+}
+
+test "a map may have as many cells as the limit, and no more" (earlier: List<Shape>, last: Shape) {
+  grid = List.filled_by(17 * 17, index => Cell { q: index / 17 - 8, r: index % 17 - 8 })
+  size = grid.count(cell => last.covers(cell) or earlier.any(shape => shape.covers(cell)))
+  limit = size + each(-1, 0, 1)
+
+  var draft = Draft {}
+  fits = (earlier + [last]).all(shape => {
+    words = shape.words()
+    var line = Line { number: 1, words: words.words().list() }
+    draft.set_demand(line.area(), 0, limit)
+  })
+
+  expect fits == (size <= limit) and draft.needs.size <= limit
 }
 
 test "says which line is missing" {

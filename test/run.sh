@@ -31,10 +31,10 @@ printf 'pin 8 at 0,0\n' >> in
 expect_exit 1 "$PROGRAM" in
 expect_text err 'line 4'
 
-# No machine has room for this map, so it's given up at once.
+# No machine has room for this map, so it has to be refused before its cells are listed.
 printf 'channels 7\nreuse 2\ndemand 1 at 0,0 radius 1000000000\n' > huge
-expect_exit 102 "$PROGRAM" huge
-expect_text err 'out of memory'
+expect_exit 1 "$PROGRAM" huge
+expect_text err 'hexplan: line 3: the map would have more than 2,000,000 cells'
 
 expect_exit 2 "$PROGRAM" missing
 expect_text err 'no such file or folder'
