@@ -94,9 +94,15 @@ mistake. A cell counts once, however many lines cover it, and counts even if its
    median demand, as far as they go, and they're matched to the groups to suit the pins and bans.
 3. Cells that are still short take free channels, one each in turn. When none is free, neighbors
    move to other channels if that makes room.
+4. If demand is left unmet, it tries up to two more lattices, and keeps the best plan. That may not
+   be the best possible.
+5. Dark cells are served, even if more demand is then unmet in all. A cell is *dark* if its demand is
+   at least 1 and it has no channel. It *can take* a channel that exists and that it doesn't forbid,
+   if every cell closer than the reuse distance that has the channel has it unpinned, and has another
+   too. It takes one: the one that the fewest cells must give up, and the lowest among equals. What
+   that frees is patched in as in step 3, and this goes on until no dark cell can take a channel.
 
-If demand is left unmet, it tries up to two more lattices, and keeps the best plan. That may not be
-the best possible. With 24 channels, 10,000 cells take about 0.1 s, and a million take about 20 s
+With 24 channels, 10,000 cells take about 0.1 s, and a million take about 20 s
 and 1 GB. A shortage all over the map takes 5 to 20 times as long, and then the time also grows in step
 with the channels.
 

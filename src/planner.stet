@@ -1,4 +1,6 @@
-// Makes a plan for a scenario: the pins first, then a repeating pattern, and then patches.
+// Makes a plan for a scenario: the pins first, then a repeating pattern, then patches, and last
+// the cells that still have no channel.
+import ./dark { serve_dark_cells }
 import ./lattice { Lattice, candidates }
 import ./patch { patch }
 import ./pattern { Pattern }
@@ -27,9 +29,8 @@ fn solve_with(scenario: Scenario, lattice: Lattice) -> Solution {
   Solution { pattern, plan }
 }
 
-// Returns the plan that leaves the least unmet, of those from each lattice. It fails only if the
-// pins break a rule.
-pub fn solve(scenario: Scenario) -> Solution {
+// Returns the plan that leaves the least unmet, of those from each lattice.
+fn best_patched(scenario: Scenario) -> Solution {
   claim succeeds == pins_keep_rules(scenario)
   claim if succeeds { is_plan_for(result.plan, scenario) }
 
@@ -47,4 +48,15 @@ pub fn solve(scenario: Scenario) -> Solution {
   }
 
   best
+}
+
+// Returns the plan to print. It fails only if the pins break a rule.
+pub fn solve(scenario: Scenario) -> Solution {
+  claim succeeds == pins_keep_rules(scenario)
+  claim if succeeds { is_plan_for(result.plan, scenario) }
+
+  // Serving dark cells may leave more unmet, which mustn't sway the choice of lattice.
+  var solution = best_patched(scenario)
+  serve_dark_cells(edit solution.plan, solution.pattern.cells())
+  solution
 }

@@ -1,0 +1,105 @@
+import ./drawn { Few, Spot, distance }
+import ./parse { parse }
+import ./scenario { Scenario }
+
+const middle = Cell { q: 0, r: 0 }
+
+// Returns a plan for cells in a row, with these channels from -1,0 on.
+fn row_plan(lines: Str, held: [List<Channel>]) -> Plan {
+  var plan = Plan(parse("reuse 2\ndemand 2 at -1,0 to {held.size - 2},0\n{lines}"))
+  for index, channels in held {
+    for channel in channels { plan.assign(Cell { q: index - 1, r: 0 }, channel) }
+  }
+
+  plan
+}
+
+// Returns the row's channels once its dark cells are served.
+fn served(lines: Str, held: [List<Channel>]) -> List<List<Channel>> {
+  var plan = row_plan(lines, held)
+  cells = plan.scenario.needs.keys()
+  serve_dark_cells(edit plan, cells)
+  cells.map(cell => plan.channels(cell).sorted())
+}
+
+test "a dark cell takes one channel, the lowest of those that the fewest must give up" {
+  expect served("channels 2", [[2, 1], [], [2, 1]]) == [[2], [1], [2]]
+  expect served("channels 3\nforbid 2 at 1,0", [[1, 2], [], [1, 3]]) == [[1, 3], [2], [1, 3]]
+}
+
+test "a dark cell doesn't take a channel that's pinned or forbidden" {
+  obstacle = each("pin 1 at 1,0", "forbid 1 at 0,0")
+  expect served("channels 2\n{obstacle}", [[1, 2], [], [1, 2]]) == [[1], [2], [1]]
+}
+
+test "nobody gives up a channel that's the last of one of them" {
+  expect served("channels 2\nforbid 2 at 0,0 to 1,0", [[1, 2], [], [1]]) == [[1, 2], [], [1]]
+}
+
+test "a cell with no demand takes nothing" {
+  expect served("channels 2\ndemand 0 at 0,0", [[1, 2], [], [1, 2]]) == [[1, 2], [], [1, 2]]
+}
+
+test "a cell between two dark ones gives a channel to only one" {
+  bans = "forbid 2 at -1,0\nforbid 1 at 1,0"
+  expect served("channels 2\n{bans}", [[], [1, 2], []]) == [[1], [2], []]
+}
+
+test "what one dark cell frees may let another be served" {
+  // Once 0,0 gives up channel 1, 1,0 gets it, and can then spare channel 2 for 2,0. That
+  // frees channel 2 for 0,0 too.
+  bans = "forbid 2-3 at -1,0\nforbid 1 3 at 2,0"
+  expect served("channels 3\n{bans}", [[], [1, 3], [2], []]) == [[1], [2, 3], [1], [2]]
+}
+
+test "the search ends at a free channel, however many there are" {
+  plan = row_plan("channels 1000000000", [[1, 2], [], [1, 3]])
+  expect channel_to_take(plan, middle) == 4
+}
+
+// A slow model of one cell's turn, from the rules in NOTES.md. It returns every cell's channels.
+fn model_turn(plan: Plan, cell: Cell) -> Map<Cell, List<Channel>> {
+  Scenario { channel_count, reuse, needs, pins, .. } = copy plan.scenario
+  var held = Map.of(needs.keys(), other => (other, copy plan.channels(other)))
+  if needs[cell].demand == 0 or held[cell].size > 0 { return held }
+
+  close = needs.keys().filter(other => distance(cell, other) < reuse)
+  var choices = List<(Int, Channel)>()
+  for channel in 1..=channel_count {
+    if needs[cell].forbidden.spans.any(span => span.first <= channel <= span.last) { continue }
+    givers = close.filter(other => held[other].has(channel))
+    if pins.any(pin => pin.channel == channel and givers.has(pin.cell)) { continue }
+    if givers.all(giver => held[giver].size >= 2) { choices.push((givers.size, channel)) }
+  }
+
+  (_, taken) = choices.min() else return held
+  for other in close { held[other].retain(channel => channel != taken) }
+  held[cell].push(taken)
+  held
+}
+
+test "each cell's turn agrees with a slow model" (
+  more_channels: Few,
+  bans: List<(Spot, Few)>,
+  pins: List<(Spot, Few)>,
+  busy: List<Spot>,
+) {
+  set_time_limit(120s)
+  var text = "channels {2 + more_channels}\nreuse {each(2, 3)}\ndemand 3 at -4,-4 to 4,4\n"
+  lines = bans.map(((spot, below)) => "forbid {below + 1} at {spot.cell()} radius 1\n")
+    + pins.map(((spot, below)) => "pin {below + 1} at {spot.cell()}\n")
+  for line in lines {
+    _ = Plan(parse(text + line)) catch _ { continue }
+    text += line
+  }
+
+  // The busy cells take all that they can, which leaves many others dark.
+  var plan = Plan(parse(text))
+  for spot in busy { patch(edit plan, [spot.cell()]) }
+  for cell in plan.scenario.needs.keys() {
+    expected = model_turn(plan, cell)
+    is_served = expected[cell] != plan.channels(cell)
+    expect serve(edit plan, cell) == is_served
+    expect expected.all((other, channels) => plan.channels(other) == channels)
+  }
+}
