@@ -127,3 +127,228 @@ test "a reader that goes away ends the tool with 141" with scenarios {
     expect process.wait_for_exit(1m) == 141
   })
 }
+
+test "all three cells in a row are served, though more is then unmet" with scenarios {
+  input = """
+    channels 4
+    reuse 2
+    demand 2 at 0,0 to 2,0
+    forbid 2-3 at 0,0 to 2,0
+    """
+  stdout = """
+    3 cells, 4 channels, reuse distance 2
+    Demand 6 = 3 assigned + 3 unmet
+
+    Pattern: repeats along 1,1 and -1,2 in 3 groups
+    group of  cells  channels
+    0,0           1  1
+    1,0           1  -
+    2,0           1  4
+
+    Map (* pinned, + patched in)
+    cell  demand  assigned  unmet  channels
+    0,0        2         1      1  4+
+    1,0        2         1      1  1+
+    2,0        2         1      1  4
+
+    Closest reuse
+    channel  cells  steps  between
+          1      1      -  not reused
+          4      2      2  0,0 and 2,0
+    Unused channels: 2-3
+
+    Unmet demand
+    cell  demand  assigned  unmet  channels
+    0,0        2         1      1  4+
+    1,0        2         1      1  1+
+    2,0        2         1      1  4
+
+    """
+
+  with_tool(() => {
+    expect run_command("--list", input: input) == CommandResult { stdout }
+  })
+}
+
+test "a cell that forbids every channel stays dark, while others are served" with scenarios {
+  input = """
+    channels 4
+    reuse 2
+    demand 2 at 0,0 to 2,1
+    forbid 2-4 at 0,0
+    forbid 1-2 at 2,0
+    forbid 1-4 at 0,1
+    pin 2 at 2,1
+    """
+  stdout = """
+    6 cells, 4 channels, reuse distance 2
+    Demand 12 = 7 assigned + 5 unmet
+
+    Pattern: repeats along 2,0 and 0,2 in 4 groups
+    group of  cells  channels
+    0,0           2  1
+    0,1           2  2
+    1,0           1  3
+    1,1           1  4
+
+    Map (* pinned, + patched in)
+    cell  demand  assigned  unmet  channels
+    0,0        2         1      1  1
+    0,1        2         0      2  -
+    1,0        2         2      0  2+ 3
+    1,1        2         1      1  1+
+    2,0        2         1      1  4+
+    2,1        2         2      0  2* 3+
+
+    Closest reuse
+    channel  cells  steps  between
+          1      2      2  0,0 and 1,1
+          2      2      2  1,0 and 2,1
+          3      2      2  1,0 and 2,1
+          4      1      -  not reused
+
+    Unmet demand
+    cell  demand  assigned  unmet  channels
+    0,0        2         1      1  1
+    0,1        2         0      2  -
+    1,1        2         1      1  1+
+    2,0        2         1      1  4+
+
+    """
+
+  with_tool(() => {
+    expect run_command("--list", input: input) == CommandResult { stdout }
+  })
+}
+
+test "a dark cell takes a channel that isn't pinned" with scenarios {
+  input = """
+    channels 3
+    reuse 2
+    demand 3 at 0,0 to 3,0
+    forbid 1 at 1,0
+    forbid 3 at 3,0
+    pin 2 at 2,0
+    """
+  stdout = """
+    4 cells, 3 channels, reuse distance 2
+    Demand 12 = 5 assigned + 7 unmet
+
+    Pattern: repeats along 2,0 and 0,2 in 4 groups
+    group of  cells  channels
+    0,0           2  2 3
+    1,0           2  1
+
+    Map (* pinned, + patched in)
+    cell  demand  assigned  unmet  channels
+    0,0        3         2      1  1+ 2
+    1,0        3         1      2  3+
+    2,0        3         1      2  2*
+    3,0        3         1      2  1
+
+    Closest reuse
+    channel  cells  steps  between
+          1      2      3  0,0 and 3,0
+          2      2      2  0,0 and 2,0
+          3      1      -  not reused
+
+    Unmet demand
+    cell  demand  assigned  unmet  channels
+    0,0        3         2      1  1+ 2
+    1,0        3         1      2  3+
+    2,0        3         1      2  2*
+    3,0        3         1      2  1
+
+    """
+
+  with_tool(() => {
+    expect run_command("--list", input: input) == CommandResult { stdout }
+  })
+}
+
+test "a cell that gave up a channel gets another" with scenarios {
+  input = """
+    channels 6
+    reuse 2
+    demand 3 at 0,0 to 3,0
+    forbid 3-6 at 2,0 to 3,0
+    forbid 1-4 at 0,0
+    """
+  stdout = """
+    4 cells, 6 channels, reuse distance 2
+    Demand 12 = 7 assigned + 5 unmet
+
+    Pattern: repeats along 2,0 and 0,2 in 4 groups
+    group of  cells  channels
+    0,0           2  5 6
+    1,0           2  1 2 3
+
+    Map (* pinned, + patched in)
+    cell  demand  assigned  unmet  channels
+    0,0        3         2      1  5 6
+    1,0        3         3      0  2 3 4+
+    2,0        3         1      2  1+
+    3,0        3         1      2  2
+
+    Closest reuse
+    channel  cells  steps  between
+          1      1      -  not reused
+          2      2      2  1,0 and 3,0
+          3      1      -  not reused
+          4      1      -  not reused
+          5      1      -  not reused
+          6      1      -  not reused
+
+    Unmet demand
+    cell  demand  assigned  unmet  channels
+    0,0        3         2      1  5 6
+    2,0        3         1      2  1+
+    3,0        3         1      2  2
+
+    """
+
+  with_tool(() => {
+    expect run_command("--list", input: input) == CommandResult { stdout }
+  })
+}
+
+test "a cell stays dark if its neighbors have nothing to spare" with scenarios {
+  input = """
+    channels 2
+    reuse 2
+    demand 2 at 0,0 to 1,0
+    demand 2 at 0,1
+    """
+  stdout = """
+    3 cells, 2 channels, reuse distance 2
+    Demand 6 = 2 assigned + 4 unmet
+
+    Pattern: repeats along 1,1 and -1,2 in 3 groups
+    group of  cells  channels
+    0,0           1  1
+    0,1           1  2
+    1,0           1  -
+
+    Map (* pinned, + patched in)
+    cell  demand  assigned  unmet  channels
+    0,0        2         1      1  1
+    0,1        2         1      1  2
+    1,0        2         0      2  -
+
+    Closest reuse
+    channel  cells  steps  between
+          1      1      -  not reused
+          2      1      -  not reused
+
+    Unmet demand
+    cell  demand  assigned  unmet  channels
+    0,0        2         1      1  1
+    0,1        2         1      1  2
+    1,0        2         0      2  -
+
+    """
+
+  with_tool(() => {
+    expect run_command("--list", input: input) == CommandResult { stdout }
+  })
+}
