@@ -44,6 +44,26 @@ test "every rule holds, and no cell is short of a channel that it could take" (
   }
 }
 
+test "serving dark cells keeps the pattern, darkens no cell and otherwise changes nothing" (
+  channel_count: SmallChannel,
+  reuse: SmallReuse,
+  statements: List<Statement>,
+) {
+  set_time_limit(120s)
+  scenario = scenario_of(channel_count, reuse, statements)
+  before = best_patched(scenario)
+  after = solve(scenario)
+  expect after.pattern == before.pattern
+
+  cells = scenario.needs.keys()
+  lit_before = Set.of(cells.filter(cell => before.plan.channels(cell).size > 0))
+  lit_after = Set.of(cells.filter(cell => after.plan.channels(cell).size > 0))
+  expect lit_after.has_all(lit_before)
+  if lit_after == lit_before {
+    expect cells.all(cell => after.plan.channels(cell) == before.plan.channels(cell))
+  }
+}
+
 // Returns each cell's channels, with the cells in order of q and then r.
 fn outcome(text: Str) -> Text {
   plan = solve(parse(text)).plan

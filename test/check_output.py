@@ -150,7 +150,19 @@ def check_cells(scenario, rows):
         close = [held.get(other, ()) for other in around(cell, scenario.reuse - 1) if other != cell]
         allowed = scenario.channels.difference(scenario.forbidden[cell], *close)
         assert channels <= allowed and len(channels) == min(scenario.demand[cell], len(allowed))
+        if scenario.demand[cell] > 0 and not channels:
+            check_dark_cell(scenario, held, cell)
     return held
+
+
+def check_dark_cell(scenario, held, cell):
+    """Each channel that the cell allows has to be one that a close cell can't spare."""
+    kept = [
+        held[other] if len(held[other]) == 1 else scenario.pins[other]
+        for other in around(cell, scenario.reuse - 1)
+        if other in held
+    ]
+    assert not scenario.channels.difference(scenario.forbidden[cell], *kept), cell
 
 
 def repeats(u, v, a, b):
@@ -308,9 +320,24 @@ def draw_scenario(rng):
     return scenario
 
 
-for seed in range(200):
+def draw_busy_region(rng):
+    """In most of these, patching leaves dark cells that can take a channel."""
+    scenario = Scenario(16, reuse=4)
+    scenario.add_demand(2, disc(ORIGIN, 10))
+    cells = sorted(scenario.demand)
+    for _ in range(6):
+        scenario.add_demand(rng.randint(0, 4), disc(rng.choice(cells), rng.randint(0, 3)))
+    for _ in range(8):
+        first = rng.randint(1, 10)
+        scenario.forbid([(first, first + 6)], disc(rng.choice(cells), rng.randint(0, 3)))
+    for _ in range(6):
+        scenario.pin([rng.randint(1, 16)], rng.choice(cells))
+    return scenario
+
+
+for seed in range(240):
     rng = random.Random(seed)
-    scenario = draw_scenario(rng)
+    scenario = draw_scenario(rng) if seed < 200 else draw_busy_region(rng)
     shuffled = scenario.shuffled_text(rng)
     try:
         listed = check(scenario)

@@ -60,4 +60,16 @@ for number in range(4):
     levels = [rng.randint(0, 1200) for _ in range(3)]
     check_demand(f"drawn levels {number}", lambda q, r: rng.choice(levels))
 
+
+def check_dark_cells():
+    """Serving thousands of dark cells costs about as much as a shortage that leaves none."""
+    plain = "channels 4\nreuse 2\ndemand 2 at 0,0 to 200,200\n"
+    rng = random.Random(2)
+    cells = [f"{rng.randint(0, 200)},{rng.randint(0, 200)}" for _ in range(8000)]
+    bans = [f"forbid {rng.choice(['1-2', '2-3', '3-4'])} at {cell}\n" for cell in cells]
+    check("many dark cells", plain + "".join(bans), seconds(plain))
+
+
+check_dark_cells()
+
 assert not too_slow, too_slow
