@@ -1,11 +1,45 @@
 // Serves the cells that patching left with no channel, from neighbors that can spare one.
-import ./channels { Channel }
-import ./hex { Cell }
+import ./channels { Channel, is_in }
+import ./hex { Cell, max_number, steps }
 import ./patch { patch }
 import ./plan { Plan }
 
 fn is_dark(plan: Plan, cell: Cell) -> Bool {
+  claim result
+    == (plan.scenario.needs.get(cell) is some(need)
+      and need.demand >= 1
+      and plan.channels(cell).size == 0)
+
   plan.channels(cell).is_empty() and plan.unmet(cell) > 0
+}
+
+// Says whether a cell could take a channel if it were dark, in the words of NOTES.md.
+spec fn can_take(plan: Plan, cell: Cell, channel: Channel) -> Bool {
+  channel <= plan.scenario.channel_count
+    and plan.scenario.needs.get(cell) is some(need)
+    and not is_in(channel, need.forbidden.spans)
+    and every other: Cell {
+      if plan.holds(other, channel) and steps(cell, other) < plan.scenario.reuse {
+        not plan.pinned.has((other, channel)) and plan.channels(other).size >= 2
+      }
+    }
+}
+
+pub spec fn can_be_served(plan: Plan, cell: Cell) -> Bool {
+  is_dark(plan, cell) and any channel: Channel { can_take(plan, cell, channel) }
+}
+
+// Fewer cells must give up the one channel than the other, or as many, and it's no higher.
+spec fn is_preferred(plan: Plan, cell: Cell, one: Channel, other: Channel) -> Bool {
+  count = plan.blockers(cell, one).size
+  other_count = plan.blockers(cell, other).size
+  count < other_count or (count == other_count and one <= other)
+}
+
+spec fn darkens_nobody(before: Plan, after: Plan) -> Bool {
+  every cell: Cell {
+    if is_dark(after, cell) { is_dark(before, cell) }
+  }
 }
 
 fn can_spare(plan: Plan, cell: Cell, channel: Channel) -> Bool {
@@ -15,9 +49,31 @@ fn can_spare(plan: Plan, cell: Cell, channel: Channel) -> Bool {
 // Returns the channel that the fewest cells must give up to a dark cell, and the lowest among
 // equals, if it can take any.
 fn channel_to_take(plan: Plan, cell: Cell) -> Channel? {
+  proved require plan.scenario.needs.has(cell)
+  claim if result is some(found) { can_take(plan, cell, found) }
+  claim every other: Channel {
+    if can_take(plan, cell, other) {
+      result is some(found) and is_preferred(plan, cell, found, other)
+    }
+  }
+
   forbidden = plan.scenario.needs[cell].forbidden
   var best: Channel? = none, fewest = 0, channel = forbidden.first_outside(1)
   while channel <= plan.scenario.channel_count {
+    decreases max_number - channel
+    invariant channel >= 1 and not is_in(channel, forbidden.spans)
+    invariant if best is some(found) {
+      found < channel
+        and can_take(plan, cell, found)
+        and 0 < fewest == plan.blockers(cell, found).size
+    }
+
+    invariant every other: Channel {
+      if other < channel and can_take(plan, cell, other) {
+        best is some(found) and is_preferred(plan, cell, found, other)
+      }
+    }
+
     givers = plan.blockers(cell, channel)
 
     // Nothing beats a free channel, and there may be a billion more after it.
@@ -34,20 +90,96 @@ fn channel_to_take(plan: Plan, cell: Cell) -> Channel? {
   best
 }
 
+// Gives a channel to a cell, and takes it from just the cells that are too close to share it.
+fn hand_over(edit plan: Plan, cell: Cell, channel: Channel) {
+  proved require is_dark(plan, cell) and can_take(plan, cell, channel)
+  claim never panics
+  claim plan.channels(cell).size == 1 and darkens_nobody(old plan, plan)
+  claim every other: Cell, any_channel: Channel {
+    plan.holds(other, any_channel)
+      == if any_channel == channel and steps(cell, other) < plan.scenario.reuse {
+        other == cell
+      } else {
+        (old plan).holds(other, any_channel)
+      }
+  }
+
+  givers = plan.blockers(cell, channel)
+  for done, giver in givers {
+    invariant every other: Cell, any_channel: Channel {
+      plan.holds(other, any_channel)
+        == ((old plan).holds(other, any_channel)
+          and not (any_channel == channel and givers[..done].has(other)))
+    }
+
+    invariant every other: Cell {
+      plan.channels(other).size == (old plan).channels(other).size - Int(givers[..done].has(other))
+    }
+
+    plan.release(giver, channel)
+  }
+
+  prove plan.is_free(cell, channel) and plan.unmet(cell) > 0
+  if not plan.assign(cell, channel) { panic("a channel that was given up was refused") }
+}
+
 // Gives a channel to a cell if it's dark and can take one, and says whether it did.
 fn serve(edit plan: Plan, cell: Cell) -> Bool {
+  claim result == can_be_served(old plan, cell)
+  claim if result { plan.channels(cell).size == 1 } else { identical(plan, old plan) }
+  claim darkens_nobody(old plan, plan)
+  claim every taken: Channel, other: Channel {
+    if result and plan.holds(cell, taken) and can_take(old plan, cell, other) {
+      can_take(old plan, cell, taken) and is_preferred(old plan, cell, taken, other)
+    }
+  }
+
   if not is_dark(plan, cell) { return false }
   channel = channel_to_take(plan, cell) else return false
-  for giver in plan.blockers(cell, channel) { plan.release(giver, channel) }
-  if not plan.assign(cell, channel) { panic("a channel that was given up was refused") }
+  hand_over(edit plan, cell, channel)
   true
+}
+
+spec fn dark_count(plan: Plan, cells: [Cell]) -> Int { cells.count(cell => is_dark(plan, cell)) }
+
+proof fn serving_cuts_the_dark_count(before: Plan, after: Plan, cells: [Cell]) {
+  require darkens_nobody(before, after)
+  claim dark_count(after, cells) <= dark_count(before, cells)
+  claim if any cell in cells { is_dark(before, cell) and not is_dark(after, cell) } {
+    dark_count(after, cells) < dark_count(before, cells)
+  }
+
+  if cells.size > 0 {
+    serving_cuts_the_dark_count(before, after, cells[..cells.size - 1])
+  }
 }
 
 // Serves the dark cells of a patched plan in this order, until none can take a channel.
 pub fn serve_dark_cells(edit plan: Plan, cells: [Cell]) {
+  claim every cell in cells { not can_be_served(plan, cell) }
+  claim darkens_nobody(old plan, plan)
+  claim if every cell in cells { not can_be_served(old plan, cell) } { identical(plan, old plan) }
+  claim identical(plan, old plan) or every cell in cells { plan.is_filled(cell) }
+  claim never panics
+  claim terminates
+
   loop {
+    decreases dark_count(plan, cells)
+    invariant darkens_nobody(old plan, plan)
+    invariant identical(plan, old plan) or any cell in cells { can_be_served(old plan, cell) }
+    invariant identical(plan, old plan) or every cell in cells { plan.is_filled(cell) }
+
+    spec start = plan
     var has_served = false
-    for cell in cells {
+    for done, cell in cells {
+      invariant identical(plan.scenario, start.scenario) and darkens_nobody(start, plan)
+      invariant if has_served {
+        (any first in cells { can_be_served(start, first) })
+          and any winner in cells { is_dark(start, winner) and not is_dark(plan, winner) }
+      } else {
+        identical(plan, start) and every other in cells[..done] { not can_be_served(start, other) }
+      }
+
       if serve(edit plan, cell) { has_served = true }
     }
 
@@ -55,5 +187,6 @@ pub fn serve_dark_cells(edit plan: Plan, cells: [Cell]) {
 
     // This may give a cell a channel to spare, so only a pass that serves nobody is the last.
     patch(edit plan, cells)
+    proof serving_cuts_the_dark_count(start, plan, cells)
   }
 }

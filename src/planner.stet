@@ -1,6 +1,8 @@
 // Makes a plan for a scenario: the pins first, then a repeating pattern, then patches, and last
 // the cells that still have no channel.
-import ./dark { serve_dark_cells }
+import ./channels { Channel }
+import ./dark { can_be_served, serve_dark_cells }
+import ./hex { Cell }
 import ./lattice { Lattice, candidates }
 import ./patch { patch }
 import ./pattern { Pattern }
@@ -17,9 +19,21 @@ spec fn is_plan_for(plan: Plan, scenario: Scenario) -> Bool {
     and every cell, _ in scenario.needs { plan.is_filled(cell) }
 }
 
+// Serving dark cells relies on this: the pattern lists every cell, and the plan knows just the
+// scenario's pins.
+spec fn is_ready(solution: Solution, scenario: Scenario) -> Bool {
+  (every cell, _ in scenario.needs { solution.pattern.has(cell) })
+    and every cell: Cell, channel: Channel {
+      solution.plan.pinned.has((cell, channel))
+        == any pin in scenario.pins { pin.cell == cell and pin.channel == channel }
+    }
+}
+
 fn solve_with(scenario: Scenario, lattice: Lattice) -> Solution {
   claim succeeds == pins_keep_rules(scenario)
-  claim if succeeds { is_plan_for(result.plan, scenario) }
+  claim if succeeds {
+    is_plan_for(result.plan, scenario) and is_ready(result, scenario)
+  }
 
   var plan = Plan(scenario), pattern = Pattern(lattice, scenario)
   pattern.lay(edit plan)
@@ -32,7 +46,9 @@ fn solve_with(scenario: Scenario, lattice: Lattice) -> Solution {
 // Returns the plan that leaves the least unmet, of those from each lattice.
 fn best_patched(scenario: Scenario) -> Solution {
   claim succeeds == pins_keep_rules(scenario)
-  claim if succeeds { is_plan_for(result.plan, scenario) }
+  claim if succeeds {
+    is_plan_for(result.plan, scenario) and is_ready(result, scenario)
+  }
 
   lattices: List<Lattice> = if scenario.lattice is some(given) {
     [given]
@@ -53,7 +69,13 @@ fn best_patched(scenario: Scenario) -> Solution {
 // Returns the plan to print. It fails only if the pins break a rule.
 pub fn solve(scenario: Scenario) -> Solution {
   claim succeeds == pins_keep_rules(scenario)
-  claim if succeeds { is_plan_for(result.plan, scenario) }
+  claim if succeeds {
+    is_plan_for(result.plan, scenario) and is_ready(result, scenario)
+  }
+
+  claim if succeeds {
+    every cell: Cell { not can_be_served(result.plan, cell) }
+  }
 
   // Serving dark cells may leave more unmet, which mustn't sway the choice of lattice.
   var solution = best_patched(scenario)
