@@ -55,6 +55,10 @@ pub fn Area.has(self, cell: Cell) -> Bool {
   }
 }
 
+pub spec fn Area.has_corners_in_order(self) -> Bool {
+  if self is :between(low, high) { low.q <= high.q and low.r <= high.r }
+}
+
 pub fn Area.cell_count(self) -> Int {
   match self {
     :around(_, radius) => 3 * radius * (radius + 1) + 1
@@ -62,8 +66,39 @@ pub fn Area.cell_count(self) -> Int {
   }
 }
 
+// Returns twice the number of cells in a hexagon's outermost columns on one side.
+spec fn twice_in_edge(radius: Int, columns: Int) -> Int { columns * (2 * radius + 1 + columns) }
+
+// Returns twice the number of an area's cells that are left of a column.
+spec fn Area.twice_left_of(self, q: Int) -> Int {
+  match self {
+    :around(center, radius) => if q <= center.q {
+      twice_in_edge(radius, q - (center.q - radius))
+    } else {
+      twice_in_edge(radius, radius)
+        + twice_in_edge(radius, radius + 1)
+        - twice_in_edge(radius, center.q + radius + 1 - q)
+    }
+    :between(low, high) => 2 * (q - low.q) * (high.r - low.r + 1)
+  }
+}
+
+// Returns the number of an area's cells that are in a column, and above a row.
+spec fn Area.count_above(self, q: Int, r: Int) -> Int {
+  match self {
+    :around(center, radius) => {
+      first = center.r - radius + max(center.q - q, 0)
+      end = center.r + radius + 1 - max(q - center.q, 0)
+      max(min(r, end) - first, 0)
+    }
+    :between(low, _) => r - low.r
+  }
+}
+
 pub fn Area.cells(self) -> List<Cell> {
   claim every cell: Cell { result.has(cell) == @has(cell) }
+  claim result.all_distinct(cell => cell)
+  claim if @has_corners_in_order() { result.size == @cell_count() }
 
   (low, high) = match self {
     :around(center, radius) => (
@@ -77,7 +112,15 @@ pub fn Area.cells(self) -> List<Cell> {
   cells.reserve(@cell_count())
 
   for q in low.q..high.q + 1 {
+    invariant cells.all_distinct(cell => cell)
+    invariant if @has_corners_in_order() { 2 * cells.size == @twice_left_of(q) }
+
     for r in low.r..high.r + 1 {
+      invariant cells.all_distinct(cell => cell)
+      invariant if @has_corners_in_order() {
+        2 * cells.size == @twice_left_of(q) + 2 * @count_above(q, r)
+      }
+
       invariant every cell: Cell {
         cells.has(cell) == (@has(cell) and (cell.q < q or (cell.q == q and cell.r < r)))
       }

@@ -95,10 +95,21 @@ type Draft {
   given: GivenLattice? = none,
 }
   claim every _, need in @needs { need.forbidden.spans.is_empty() }
+  claim @needs.size <= max_cells
+
+// Returns how many cells a map would have with these added, if they're all different.
+spec fn size_with(needs: Map<Cell, Need>, cells: [Cell]) -> Int {
+  needs.size + cells.count(cell => not needs.has(cell))
+}
 
 // Returns false, with the work half done, if the map would have more than `limit` cells. Neither
 // the map nor the list of the area's cells ever gets longer than that.
 fn Draft.set_demand(edit self, area: Area, demand: Count, limit: Size) -> Bool {
+  proved require @needs.size <= limit <= max_cells and area.has_corners_in_order()
+  claim @needs.size <= limit
+
+  // An area that's too large by itself can't be listed, but `Area.cells` proves its count right.
+  claim result == (area.cell_count() <= limit and size_with(old @needs, area.cells()) <= limit)
   claim if result {
     every cell: Cell {
       @needs.get(cell) == if area.has(cell) { Need { demand } } else { (old @needs).get(cell) }
@@ -108,6 +119,7 @@ fn Draft.set_demand(edit self, area: Area, demand: Count, limit: Size) -> Bool {
   if area.cell_count() > limit { return false }
   cells = area.cells()
   for done, cell in cells {
+    invariant @needs.size == size_with(old @needs, cells[..done]) <= limit
     invariant every other: Cell {
       @needs.get(other)
         == if cells[..done].has(other) { Need { demand } } else { (old @needs).get(other) }
