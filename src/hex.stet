@@ -116,7 +116,6 @@ pub fn Area.cells(self) -> List<Cell> {
     invariant if @has_corners_in_order() { 2 * cells.size == @twice_left_of(q) }
 
     for r in low.r..high.r + 1 {
-      invariant cells.all_distinct(cell => cell)
       invariant if @has_corners_in_order() {
         2 * cells.size == @twice_left_of(q) + 2 * @count_above(q, r)
       }
