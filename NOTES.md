@@ -40,7 +40,7 @@ None.
   the most cells to serve come first. A group that's dealt none gets only what can be patched in, or
   what its dark cells can take.
 - Channels are matched to groups 1,024 at a time, starting with those that the fewest cells forbid. So
-  with more channels than that, a group may miss one that suits it, unless it's patched in.
+  with more channels than that, a group may miss one that suits it, unless it's patched in or taken.
 - Patching may move a cell off its pattern's channel, but never leaves it with fewer channels.
 - Dark cells are served once the plan is chosen and patched, even if more demand is then unmet. Each
   takes one channel: the one that the fewest cells must give up, and the lowest among equals.

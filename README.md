@@ -104,7 +104,9 @@ mistake. A cell counts once, however many lines cover it, and counts even if its
 
 With 24 channels, 10,000 cells take about 0.1 s, and a million take about 20 s
 and 1 GB. A shortage all over the map takes 5 to 20 times as long, and then the time also grows in step
-with the channels.
+with the channels. Serving dark cells all over the map about doubles it. If bans are laid out so that
+each dark cell can only be served after the one before, the time grows with the square of that chain:
+12,000 cells in such a row take 15 s.
 
 ## What's proved, and what's tested
 
@@ -115,6 +117,9 @@ Proved, of the scenario:
 
 - A demand is set in just the cells of its area, and replaces what they had. That an area means what
   this page says is only tested.
+- The map never has more than 2,000,000 cells, and a demand is refused for its size just if the map
+  would pass the limit, with each cell counted once. That a `demand` line is held to that same limit
+  and no lower one, and the message, are only tested.
 - Once all lines are read, a cell forbids just the channels of the bans that cover it. The demand,
   the pins and the other settings are passed on unchanged.
 - At that stage, it's refused just if a required line is missing, a ban names a channel that doesn't
@@ -132,6 +137,11 @@ Proved, of the plan for any scenario:
 - A cell's assigned and unmet channels add up to its demand, and unmet is never negative.
 - No cell is left short while there's a channel that it could simply take.
 - Patching never leaves a cell with fewer channels, never panics and always ends.
+- The final plan has no dark cell that can take a channel.
+- A dark cell that's served takes one channel: the one that the fewest cells must give up, and the
+  lowest among equals. Just those cells give it up.
+- Serving dark cells never leaves another cell dark, never panics and always ends. If none can take a
+  channel, it leaves the plan as it was.
 - The channels that are found to be in use are just those that some cell has, in order. Each is
   found once, and so is each of its cells.
 - The closest reuse that's found for a channel is two cells that have it, and no two are closer.
@@ -140,17 +150,21 @@ Proved, of the plan for any scenario:
 Only tested:
 
 - Reading each line and acting on it, and printing and drawing the plan. test/check_output.py draws
-  200 scenarios with every kind of line, and checks the output against the rules, with none of the
+  240 scenarios with every kind of line, and checks the output against the rules, with none of the
   program's code. That includes the pattern, the marks and the unused channels. It also checks that
   shuffling the lines changes nothing, and that a line which breaks a rule is refused by its number.
 - That no line is lost, however the lines end, and that the space between distant cells isn't drawn.
 - That the pattern is laid and neighbors are moved, and so how good the plan is. With no pins or
   bans, a channel for each group and each unit of the highest demand meets all demand. No group is dealt
   none while another has two, one of which it could use. Channels with high numbers are dealt too.
-- Speed. test/check_speed.py checks that many bans, or uneven demand, cost little extra time.
+- That serving dark cells leaves the lattice and the pattern as they were.
+- Speed. test/check_speed.py checks that many bans, uneven demand or many dark cells cost little extra
+  time. test/check_size.sh plans a map of exactly 2,000,000 cells, and has one more refused. Vast areas
+  are tested too. That refusing one takes no more time or memory than reading the largest map was
+  measured by hand.
 - That the lattices keep the reuse distance, and that the first has the fewest groups possible. A
   mistake there could make a worse plan, but not one that breaks a rule above.
-- That the steps other than patching end, and don't panic.
+- That the steps other than patching and serving dark cells end, and don't panic.
 
 Checked on every run, by a panic if it's false: the matching finds a channel for each group's turn,
 and the drawing's labels are ASCII and fit their hexagons.
