@@ -1,7 +1,9 @@
 # Notes
 
 ## Open questions
-None.
+1. If an on-air channel is moved and later comes back to its cell, is its part of `--retune N` given
+   back? For now it isn't, since the ticket says that at most N may leave "in all". So Changes may
+   list fewer than N as `moved` while a cell that one more move would help stays short.
 
 ## Rules that must always hold
 1. Two cells closer than the reuse distance never share a channel, measured in exact hexagonal steps.
@@ -15,6 +17,13 @@ None.
    cell closer than the reuse distance that has the channel has it unpinned, and has another too.
 8. Serving a dark cell never leaves another cell dark.
 9. A scenario is refused for its size just if its map would have more than 2,000,000 cells.
+10. A cell loses an on-air channel only for one of the seven reasons in README.md, truly given, and at
+    most `--retune N` are `moved`.
+11. Making the listed changes to the air gives exactly the plan that's printed and saved. It keeps
+    rules 1 to 8, whatever was on the air.
+12. Without `--retune`, re-planning an unchanged scenario from its saved plan changes nothing.
+13. The `--save` file is replaced whole or left untouched. After a mistake, or a file that can't be
+    read or written, no plan is printed or saved.
 
 ## Other rules
 - The command finds the two lattice vectors, unless the scenario gives its own.
@@ -46,10 +55,21 @@ None.
   takes one channel: the one that the fewest cells must give up, and the lowest among equals.
 - Dark cells take their turns a group at a time, from 0,0 outward. When all have had a turn, what they
   freed is patched in, and those that are still dark try again.
-- Serving dark cells doesn't change the lattice or the Pattern table. A taken channel has a `+` unless
-  it was dealt to that cell's group.
+- Serving dark cells doesn't change the lattice or the Pattern table. Without `--from`, a taken channel
+  has a `+` unless it was dealt to that cell's group.
 - If several pairs tie for a channel's closest reuse, one is printed.
 - In the drawing, a `:` stands for empty rows. A cell with too many channels to draw shows their count,
   as in `(15)`, and is listed under the map.
 - A strip of the drawing ends before a gap of more than 100 empty columns, whatever `--width` allows.
   It always has at least one column, even if that's wider than `--width`.
+- A plan on the air lists single channels, and no ranges. A line that isn't UTF-8 is a bad line. An
+  empty file is a plan with nothing on the air.
+- A channel counts as on the air only in the cell that had it. It counts once toward `--retune`,
+  however often it's moved from there, and counts even if it comes back.
+- A short cell wins the lowest channel whose moves all fit the allowance, even if a higher one would
+  cost less. If they don't all fit, nobody moves.
+- With one demand everywhere, no pins or bans, and enough channels for every group, enlarging the map
+  of a plan made afresh leaves nothing unmet. A saved plan doesn't name its lattice, so if the scenario
+  had a `lattice` line, it needs to keep it.
+- A pin that wasn't on the air is listed as `added`, and keeps its `*`.
+- The plan stays saved if printing it then fails.
