@@ -36,6 +36,13 @@ printf 'channels 7\nreuse 2\ndemand 1 at 0,0 radius 1000000000\n' > huge
 expect_exit 1 "$PROGRAM" huge
 expect_text err 'hexplan: line 3: the map would have more than 2,000,000 cells'
 
+# The largest map takes over 1 GB, and this run may have 256 MB of data. Nothing has to fit in that,
+# so it doesn't matter how much the runtime sets aside on this machine.
+printf 'channels 7\nreuse 2\ndemand 1 at 0,0 to 1999,999\n' > largest
+expect_exit 102 sh -c 'ulimit -d 262144 && exec "$PROGRAM" largest'
+expect_text err 'out of memory'
+[ ! -s out ]
+
 expect_exit 2 "$PROGRAM" missing
 expect_text err 'no such file or folder'
 
