@@ -1,4 +1,4 @@
-// hexplan [--list] [--width N] [FILE]
+// hexplan [--list] [--width N] [--save FILE] [FILE]
 //
 // Reads a scenario, plans its channels and prints the plan.
 import cli
@@ -6,7 +6,7 @@ import io
 import system
 import ./parse { parse }
 import ./planner
-import ./report { Layout, report }
+import ./report { Layout, report, saved_text }
 
 // Assigns radio channels to hexagonal cells. It reads the scenario from FILE, or from standard
 // input, in lines such as these:
@@ -22,6 +22,7 @@ data Options {
   file: cli.FileOrDash?,
   list: Bool,          // show the map as a table, with a line for each cell
   width: Width = 100,  // cut the drawing into strips of at most N characters
+  save: cli.File?,     // write the plan to FILE before printing it
 }
 
 type Width = Int where it >= 1
@@ -43,7 +44,14 @@ fn main() -> u8 {
   text = input.utf8() else return complain(1, "the scenario isn't UTF-8 text")
   solution = planner.solve(parse(text)) catch mistake { return complain(1, mistake.describe()) }
   layout: Layout = if options.list { :list } else { :drawing(options.width) }
-  io.with_stdout(print => print(report(solution, layout))) catch e {
+
+  // The report is made first, so that running out of memory can't save a plan that nobody sees.
+  output = report(solution, layout)
+  if options.save is some(file) {
+    io.save(file.path(), saved_text(solution.plan)) catch e { return complain(2, "{e}") }
+  }
+
+  io.with_stdout(print => print(output)) catch e {
     return complain(3, "the output is incomplete: {e.text()}")
   }
 

@@ -352,3 +352,29 @@ test "a cell stays dark if its neighbors have nothing to spare" with scenarios {
     expect run_command("--list", input: input) == CommandResult { stdout }
   })
 }
+
+test "saves each cell that has channels, and prints what it would have" with scenarios {
+  input = strip + "demand 0 at 2,0\ndemand 1 at -10,0\ndemand 1 at -2,0\npin 3 at 1,0"
+  with_tool(() => {
+    scenarios.write_file("air.txt", "an older and longer file\n".repeat(9))
+    expect run_command("--save air.txt", input: input) == run_command("", input: input)
+    expect scenarios.read_file("air.txt") == "-10,0 1\n-2,0 3\n0,0 2\n1,0 1 3\n3,0 2\n"
+  })
+}
+
+test "no plan is saved after a mistake, or printed if it can't be saved" with scenarios {
+  with_tool(() => {
+    scenarios.write_file("air.txt", "0,0 1\n")
+    expect run_command("--save air.txt", input: strip + "pin 2 at 1,0").exit_code == 1
+    expect scenarios.read_file("air.txt") == "0,0 1\n"
+    expect run_command("strip --save nowhere/air.txt")
+      == refused(2, "\"nowhere/air.txt\": no such file or folder")
+  })
+}
+
+test "the file is replaced whole or left untouched, whatever fails" with scenarios {
+  with_tool(() => {
+    scenarios.write_file("air.txt", "0,0 1\n")
+    scenarios.check_all_or_nothing("strip --save air.txt")
+  })
+}

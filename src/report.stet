@@ -159,3 +159,14 @@ pub fn report(solution: Solution, layout: Layout) -> Text {
 
   sections.join("\n")
 }
+
+// Returns the plan as --save writes it, with a line such as "0,1 3 4" for each cell that has any.
+pub fn saved_text(plan: Plan) -> Text {
+  var text = ""
+  for cell in plan.scenario.needs.keys().sorted() {
+    channels = plan.channels(cell).sorted().map(channel => "{channel}")
+    if not channels.is_empty() { text.add("{cell} {channels.join(" ")}\n") }
+  }
+
+  text
+}
