@@ -1,5 +1,5 @@
-// Reads a scenario from its text. README.md describes the format.
-import ./channels { Span, is_in }
+// Reads a scenario, or a plan that's on the air, from its text. README.md describes the formats.
+import ./channels { Channel, Span, is_in }
 import ./hex { Area, Cell, Coordinate, Count, Positive, max_number }
 import ./lattice { Lattice, of_vectors }
 import ./scenario { Mistake, Need, Pin, Scenario }
@@ -288,17 +288,41 @@ fn is_odd_line_break(char: Char) -> Bool {
   char is '\r' | '\u{b}' | '\u{c}' | '\u{85}' | '\u{2028}' | '\u{2029}'
 }
 
+fn line_of(number: Int, source: Str) -> Line {
+  (content, _) = source.cut('#')
+  line = Line { number, words: content.words().list() }
+  if source.trim().chars.any(char => is_odd_line_break(char)) {
+    fail line.mistake("this has a line break that isn't LF or CR LF")
+  }
+
+  line
+}
+
 pub fn parse(text: Str) -> Scenario {
   var draft = Draft {}
   for index, source in text.lines() {
-    (content, _) = source.cut('#')
-    var line = Line { number: index + 1, words: content.words().list() }
-    if source.trim().chars.any(char => is_odd_line_break(char)) {
-      fail line.mistake("this has a line break that isn't LF or CR LF")
-    }
-
+    var line = line_of(index + 1, source)
     if not line.is_done() { draft.add(edit line) }
   }
 
   draft.finish()
+}
+
+// Reads a saved plan, and returns each cell with each of its channels. It takes bytes, so that it
+// can name a line that isn't text.
+pub fn parse_air(file: [u8]) -> Set<(Cell, Channel)> {
+  var air = Set<(Cell, Channel)>()
+  for index, bytes in (file.strip_prefix("\u{feff}") else file).lines() {
+    line_number = index + 1
+    source = bytes.utf8() else fail Mistake { line_number, message: "this isn't UTF-8 text" }
+    var line = line_of(line_number, source)
+    if line.is_done() { continue }
+
+    cell = line.cell()
+    while not line.is_done() {
+      air.add((cell, line.next("a channel from 1 to {max_number}", word => to_positive(word))))
+    }
+  }
+
+  air
 }

@@ -208,3 +208,25 @@ test "damaged text is read or refused, with no panic" (position: u16, new_byte: 
   if new_byte is some(byte) { input[index] = byte } else { input.truncate(index) }
   _ = complaint(input.utf8_lossy())
 }
+
+fn air_of(file: [u8]) -> Text {
+  air = parse_air(file) catch mistake { return mistake.describe() }
+  air.keys().sorted().map(((cell, channel)) => "{cell}:{channel}").join(" ")
+}
+
+test "reads a plan on the air, in any order and with any repeats" {
+  lines = ["# last week", "2,-1 7 +3 7", "", "9,9", "\t0,0  1000000000 # 5", "2,-1 3 4"]
+  text = each("", "\u{feff}") + lines.join(each("\n", "\r\n"))
+  expect air_of(text) == "0,0:1000000000 2,-1:3 2,-1:4 2,-1:7"
+  expect air_of("") == ""
+}
+
+test "a bad line on the air is refused by its number" {
+  word = each("0", "-1", "1000000001", "2-3", "4+", "1,1")
+  expect air_of("0,0 1\n1,0 2 {word}")
+    == "line 2: expected a channel from 1 to 1000000000, but found '{word}'"
+  expect air_of("\n\n{each("7", "0,1000000001", "channels")} 1")
+    .starts_with("line 3: expected a cell")
+  expect air_of("0,0 1 # old\r1,0 2") == "line 1: this has a line break that isn't LF or CR LF"
+  expect air_of(concat(["0,0 1\n# ", [0xff]])) == "line 2: this isn't UTF-8 text"
+}
