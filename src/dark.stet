@@ -116,7 +116,7 @@ fn hand_over(edit plan: Plan, cell: Cell, channel: Channel) {
       plan.channels(other).size == (old plan).channels(other).size - Int(givers[..done].has(other))
     }
 
-    plan.release(giver, channel)
+    plan.release(giver, channel, :given_up)
   }
 
   prove plan.is_free(cell, channel) and plan.unmet(cell) > 0

@@ -44,7 +44,7 @@ pub type Nearby { pub readonly reach: Reach, tiles: Map<Tile, List<Cell>> }
   }
   claim every _, cells in @tiles { has_no_repeats(cells) }
 
-pub spec fn Nearby.has(self, cell: Cell) -> Bool {
+pub fn Nearby.has(self, cell: Cell) -> Bool {
   @tiles.get(tile_of(cell, @reach)) is some(cells) and cells.has(cell)
 }
 

@@ -136,7 +136,8 @@ spec fn is_moved(cell: Cell, moves: [Move]) -> Bool {
 type Searches = Map<Cell, SearchStart>
 type SearchStart = Int where it >= 1
 
-// Returns the moves that would clear a channel around a cell, if all that block it can move.
+// Returns the moves that would clear a channel around a cell, if all that block it can move
+// within the allowance.
 fn moves_to_clear(
   plan: Plan,
   cell: Cell,
@@ -157,6 +158,9 @@ fn moves_to_clear(
 
   var moves = List<Move>()
   blockers = plan.blockers(cell, channel)
+  cost = blockers.count(blocker => plan.move_counts(blocker, channel))
+  if cost > plan.allowance_left() { return none }
+
   for done, blocker in blockers {
     invariant moves.size == done
     invariant every index, move in moves {
@@ -190,7 +194,7 @@ fn move_aside(edit plan: Plan, moves: [Move], from: Channel) {
       moves[index].cell != move.cell and steps(moves[index].cell, move.cell) >= plan.scenario.reuse
     }
 
-    plan.release(move.cell, from)
+    plan.release(move.cell, from, :moved)
     prove plan.is_free(move.cell, move.to) and plan.unmet(move.cell) > 0
     if not plan.assign(move.cell, move.to) { panic("a free channel was refused") }
   }

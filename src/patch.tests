@@ -1,4 +1,6 @@
-import ./parse { parse }
+import ./parse { parse, parse_air }
+import ./hex { Count }
+import ./scenario { Air }
 
 const left = Cell { q: -1, r: 0 }
 const middle = Cell { q: 0, r: 0 }
@@ -27,4 +29,21 @@ test "one move can serve two cells" {
 
 test "nobody moves if one of them can't" {
   expect patched(each("pin 1 at 1,0", "forbid 2 at 1,0", "pin 1 at -1,0")) == [[1], [], [1]]
+}
+
+// The same row, where the outer cells have channel 1 whether or not it's on the air.
+fn patched_within(allowance: Count, air: Str) -> List<List<Channel>> {
+  var plan = Plan(parse("channels 2\nreuse 2\ndemand 1 at -1,0 to 1,0\nforbid 2 at 0,0"))
+  plan.keep_all(Air { channels: parse_air(air), allowance })
+  plan.assign(left, 1)
+  plan.assign(right, 1)
+  patch(edit plan, [left, middle, right])
+  [left, middle, right].map(cell => copy plan.channels(cell))
+}
+
+test "neighbors move only if all their on-air channels fit the allowance" {
+  (air, cost) = each(("-1,0 1\n1,0 1", 2), ("1,0 1", 1), ("0,0 2\n1,0 3", 0))
+  allowance = each(0, 1, 2, 1_000_000_000)
+  expect patched_within(allowance, air)
+    == if allowance >= cost { [[2], [1], [2]] } else { [[1], [], [1]] }
 }

@@ -1,15 +1,22 @@
 // A plan, and the rules that it keeps. Only this module can change one, so the code that chooses
 // channels can be as clever as it likes and still can't break a rule.
 import ./channels { Channel, is_in }
-import ./hex { Cell, steps }
+import ./hex { Cell, Count, steps }
 import ./nearby { Nearby, has_no_repeats }
-import ./scenario { Mistake, Pin, Scenario }
+import ./scenario { Air, Mistake, Pin, Scenario }
 
 pub type Plan {
   pub readonly scenario: Scenario,
   held: Map<Cell, List<Channel>> = Map(),
   users: Map<Channel, Nearby> = Map(),  // This is `held` again, by channel.
   pub readonly pinned: Set<(Cell, Channel)> = Set(),
+
+  // What was on the air, and what became of it. A plan that's made afresh has none of this.
+  pub readonly air: Set<(Cell, Channel)> = Set(),
+  pub readonly not_kept: Map<(Cell, Channel), Refusal> = Map(),
+  pub readonly released: Map<(Cell, Channel), Release> = Map(),  // This has the last reason.
+  pub readonly moved: Set<(Cell, Channel)> = Set(),  // These count, even if they came back.
+  pub readonly allowance: Count = 0,
 }
   // Two cells closer than the reuse distance never share a channel.
   claim every a: Cell, b: Cell, channel: Channel {
@@ -45,6 +52,13 @@ pub type Plan {
 
 pub fn Plan.holds(self, cell: Cell, channel: Channel) -> Bool {
   @held.get(cell) is some(channels) and channels.has(channel)
+}
+
+// This is `holds`, in a time that doesn't grow with the number of channels in the cell.
+pub fn Plan.is_user(self, cell: Cell, channel: Channel) -> Bool {
+  claim result == @holds(cell, channel)
+
+  @users.get(channel) is some(users) and users.has(cell)
 }
 
 // Returns a cell's channels, in the order that they were assigned.
@@ -139,12 +153,13 @@ pub spec fn Plan.is_filled(self, cell: Cell) -> Bool {
   @unmet(cell) == 0 or every channel: Channel { not @is_free(cell, channel) }
 }
 
-pub table Refusal | reason: Str {
-  off_the_map     | "that cell isn't on the map"
-  no_such_channel | "there's no such channel"
-  forbidden       | "that cell forbids it"
-  demand_met      | "that would be more than the cell's demand"
-  too_close       | "it's also pinned closer than the reuse distance"
+// The reason is worded for a pin, and the label for a channel on the air.
+pub table Refusal | label: Str        | reason: Str {
+  off_the_map     | "off the map"     | "that cell isn't on the map"
+  no_such_channel | "no such channel" | "there's no such channel"
+  forbidden       | "forbidden"       | "that cell forbids it"
+  demand_met      | "over demand"     | "that would be more than the cell's demand"
+  too_close       | "too close"       | "it's also pinned closer than the reuse distance"
 }
 
 // Returns the reason that a cell can't be given a channel, if there is one.
@@ -178,8 +193,40 @@ pub fn Plan.assign(edit self, cell: Cell, channel: Channel) -> ignorable Bool {
   true
 }
 
+// Keeps a channel that's on the air, or notes why it can't be kept.
+fn Plan.keep(edit self, cell: Cell, channel: Channel) {
+  if not @is_user(cell, channel) {
+    if @refusal(cell, channel) is some(refusal) {
+      @not_kept[(cell, channel)] = refusal
+    } else {
+      @assign(cell, channel)
+    }
+  }
+
+  @air.add((cell, channel))
+}
+
+// Keeps what it can of the air, cell by cell and lowest channel first.
+pub fn Plan.keep_all(edit self, air: Air) {
+  @allowance = air.allowance
+  for (cell, channel) in air.channels.keys().sorted() { @keep(cell, channel) }
+}
+
+// Why a cell is asked for a channel that it has.
+pub table Release | label: Str {
+  moved           | "moved"
+  given_up        | "given up"
+}
+
+// Says whether moving a cell off a channel would count toward the allowance.
+pub fn Plan.move_counts(self, cell: Cell, channel: Channel) -> Bool {
+  @air.has((cell, channel)) and not @moved.has((cell, channel))
+}
+
+pub fn Plan.allowance_left(self) -> Int { @allowance - @moved.size }
+
 // Takes a channel away from a cell, unless it's pinned there.
-pub fn Plan.release(edit self, cell: Cell, channel: Channel) {
+pub fn Plan.release(edit self, cell: Cell, channel: Channel, reason: Release) {
   claim every other: Cell, any_channel: Channel {
     if other == cell and any_channel == channel and not @pinned.has((cell, channel)) {
       not @holds(other, any_channel)
@@ -200,6 +247,10 @@ pub fn Plan.release(edit self, cell: Cell, channel: Channel) {
   @held[cell].retain(other => other != channel)
   prove @held[cell].size == had.size - 1
   @users[channel].remove(cell)
+  if @air.has((cell, channel)) {
+    @released[(cell, channel)] = reason
+    if reason == :moved { @moved.add((cell, channel)) }
+  }
 }
 
 // Returns the channels that are pinned in a cell. The same pin given twice counts once.

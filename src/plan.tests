@@ -1,5 +1,5 @@
 import ./hex
-import ./parse { parse }
+import ./parse { parse, parse_air }
 
 const setting = "channels 4\nreuse 3\ndemand 2 at 0,0 radius 3\nforbid 2-3 at 1,1\n"
 
@@ -32,8 +32,8 @@ test "releasing a channel frees it for the neighbors, unless it's pinned" {
   var plan = Plan(parse(setting + "pin 4 at 0,0"))
   plan.assign(at(0, 0), 1)
   expect plan.blockers(at(1, 0), 1) == [at(0, 0)]
-  plan.release(at(0, 0), 1)
-  plan.release(at(0, 0), 4)
+  plan.release(at(0, 0), 1, :moved)
+  plan.release(at(0, 0), 4, :moved)
   expect plan.channels(at(0, 0)) == [4]
   expect plan.assign(at(1, 0), 1) and not plan.assign(at(1, 0), 4)
 }
@@ -42,9 +42,9 @@ test "a channel is in use until its last cell releases it" {
   var plan = Plan(parse(setting + "pin 4 at 0,0"))
   plan.assign(at(0, 0), 1)
   plan.assign(at(3, 0), 1)
-  plan.release(at(0, 0), 1)
+  plan.release(at(0, 0), 1, :moved)
   expect plan.channels_in_use() == [1, 4]
-  plan.release(at(3, 0), 1)
+  plan.release(at(3, 0), 1, :moved)
   expect plan.channels_in_use() == [4]
 }
 
@@ -68,5 +68,41 @@ test "pins that break a rule are refused" {
     }
 
     panic("{pins} was accepted")
+  }
+}
+
+fn kept(lines: Str, air: Str) -> Plan {
+  var plan = Plan(parse(setting + lines))
+  plan.keep_all(Air { channels: parse_air(air), allowance: 2 })
+  plan
+}
+
+test "a channel on the air is dropped for the first reason that applies" {
+  // The pin is too close to each cell on the map here, and 1,1 is full.
+  plan = kept("pin 2 at 0,0\npin 1 4 at 1,1\ndemand 0 at 1,0", "4,0 5\n1,1 5 2\n1,0 3 2")
+  expect plan.not_kept == Map.of_pairs([
+    ((at(4, 0), 5), :off_the_map),
+    ((at(1, 1), 5), :no_such_channel),
+    ((at(1, 1), 2), :forbidden),
+    ((at(1, 0), 2), :too_close),
+    ((at(1, 0), 3), :demand_met),
+  ])
+}
+
+test "pins come first, then the earlier cell, and then the lower channel" {
+  plan = kept("pin 4 at 1,0", "1,0 4 3\n0,0 4 3 2 1\n-1,0 1")
+  expect plan.channels(at(-1, 0)) == [1] and plan.channels(at(0, 0)) == [2, 3]
+  expect plan.channels(at(1, 0)) == [4] and not plan.not_kept.has((at(1, 0), 4))
+}
+
+test "only an on-air channel that's moved counts toward the allowance, and only once" {
+  var plan = kept("", "0,0 1\n3,0 1")
+  plan.assign(at(0, 0), 2)
+  plan.release(at(0, 0), 2, :moved)
+  plan.release(at(3, 0), 1, :given_up)
+  expect plan.allowance_left() == 2
+  for _ in 0..2 {
+    plan.release(at(0, 0), 1, :moved)
+    expect plan.assign(at(0, 0), 1) and plan.allowance_left() == 1
   }
 }

@@ -15,6 +15,12 @@ pub data Scenario {
   lattice: Lattice? = none,  // If this is none, the planner finds one.
 }
 
+// The plan that's on the air, which may break any rule of today's scenario.
+pub data Air {
+  channels: Set<(Cell, Channel)>,
+  allowance: Count = 0,  // This many of them may be moved to make room.
+}
+
 // Something that's wrong with a scenario. It has no line number if no one line is to blame.
 pub data Mistake { line_number: Int?, message: Text }
 
