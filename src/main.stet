@@ -1,12 +1,14 @@
-// hexplan [--list] [--width N] [--save FILE] [FILE]
+// hexplan [--list] [--width N] [--from FILE [--retune N]] [--save FILE] [FILE]
 //
 // Reads a scenario, plans its channels and prints the plan.
 import cli
 import io
 import system
-import ./parse { parse }
+import ./hex { Count }
+import ./parse { parse, parse_air }
 import ./planner
 import ./report { Layout, report, saved_text }
+import ./scenario { Air, Mistake }
 
 // Assigns radio channels to hexagonal cells. It reads the scenario from FILE, or from standard
 // input, in lines such as these:
@@ -22,8 +24,10 @@ data Options {
   file: cli.FileOrDash?,
   list: Bool,          // show the map as a table, with a line for each cell
   width: Width = 100,  // cut the drawing into strips of at most N characters
+  from: cli.File?,     // re-plan from the plan on the air, which was saved in FILE
+  retune: Count?,      // with --from, move at most N on-air channels to make room (0 by default)
   save: cli.File?,     // write the plan to FILE before printing it
-}
+} where retune is none or from is not none, "--retune needs --from"
 
 type Width = Int where it >= 1
 
@@ -38,11 +42,29 @@ fn read_input(file: cli.FileOrDash?) -> List<u8> {
   reader.read_all()
 }
 
+fn read_air(file: cli.File, allowance: Count) -> Air {
+  reader = io.reader(file.path())
+  Air { channels: parse_air(reader.read_all()), allowance }
+}
+
 fn main() -> u8 {
   options = cli.read<Options>("hexplan") catch e { return cli.report(e) }
   input = read_input(options.file) catch e { return complain(2, "{e}") }
   text = input.utf8() else return complain(1, "the scenario isn't UTF-8 text")
-  solution = planner.solve(parse(text)) catch mistake { return complain(1, mistake.describe()) }
+  var air: Air? = none
+  if options.from is some(file) {
+    air = read_air(file, options.retune else 0) catch e {
+      return match e {
+        io.Error(error) => complain(2, "{error}")
+        Mistake(mistake) => complain(1, "{file.text()}: {mistake.describe()}")
+      }
+    }
+  }
+
+  solution = planner.solve(parse(text), air) catch mistake {
+    return complain(1, mistake.describe())
+  }
+
   layout: Layout = if options.list { :list } else { :drawing(options.width) }
 
   // The report is made first, so that running out of memory can't save a plan that nobody sees.

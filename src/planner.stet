@@ -1,5 +1,5 @@
-// Makes a plan for a scenario: the pins first, then a repeating pattern, then patches, and last
-// the cells that still have no channel.
+// Makes a plan for a scenario: the pins first, then what's on the air, then a repeating pattern,
+// then patches, and last the cells that still have no channel.
 import ./channels { Channel }
 import ./dark { can_be_served, serve_dark_cells }
 import ./hex { Cell }
@@ -7,9 +7,9 @@ import ./lattice { Lattice, candidates }
 import ./patch { patch }
 import ./pattern { Pattern }
 import ./plan { Plan, pins_keep_rules }
-import ./scenario { Scenario }
+import ./scenario { Air, Scenario }
 
-pub data Solution { pattern: Pattern, plan: Plan }
+pub data Solution { pattern: Pattern, plan: Plan, is_replan: Bool }
 
 // The pins are kept, and no cell is short of a channel that it could take. Plan's own claims give
 // the other rules, once it's known to be a plan for this scenario.
@@ -29,22 +29,23 @@ spec fn is_ready(solution: Solution, scenario: Scenario) -> Bool {
     }
 }
 
-fn solve_with(scenario: Scenario, lattice: Lattice) -> Solution {
+fn solve_with(scenario: Scenario, air: Air?, lattice: Lattice) -> Solution {
   claim succeeds == pins_keep_rules(scenario)
   claim if succeeds {
     is_plan_for(result.plan, scenario) and is_ready(result, scenario)
   }
 
   var plan = Plan(scenario), pattern = Pattern(lattice, scenario)
+  if air is some(given) { plan.keep_all(given) }
   pattern.lay(edit plan)
 
   // The cells of a group don't get in each other's way, so in this order patches pack tightly too.
   patch(edit plan, pattern.cells())
-  Solution { pattern, plan }
+  Solution { pattern, plan, is_replan: air is not none }
 }
 
 // Returns the plan that leaves the least unmet, of those from each lattice.
-fn best_patched(scenario: Scenario) -> Solution {
+fn best_patched(scenario: Scenario, air: Air?) -> Solution {
   claim succeeds == pins_keep_rules(scenario)
   claim if succeeds {
     is_plan_for(result.plan, scenario) and is_ready(result, scenario)
@@ -56,10 +57,10 @@ fn best_patched(scenario: Scenario) -> Solution {
     candidates(scenario.reuse)
   }
 
-  var best = solve_with(scenario, lattices[0])
+  var best = solve_with(scenario, air, lattices[0])
   for lattice in lattices[1..] {
     if best.plan.total_unmet() == 0 { break }
-    other = solve_with(scenario, lattice)
+    other = solve_with(scenario, air, lattice)
     if other.plan.total_unmet() < best.plan.total_unmet() { best = other }
   }
 
@@ -67,7 +68,7 @@ fn best_patched(scenario: Scenario) -> Solution {
 }
 
 // Returns the plan to print. It fails only if the pins break a rule.
-pub fn solve(scenario: Scenario) -> Solution {
+pub fn solve(scenario: Scenario, air: Air? = none) -> Solution {
   claim succeeds == pins_keep_rules(scenario)
   claim if succeeds {
     is_plan_for(result.plan, scenario) and is_ready(result, scenario)
@@ -78,7 +79,7 @@ pub fn solve(scenario: Scenario) -> Solution {
   }
 
   // Serving dark cells may leave more unmet, which mustn't sway the choice of lattice.
-  var solution = best_patched(scenario)
+  var solution = best_patched(scenario, air)
   serve_dark_cells(edit solution.plan, solution.pattern.cells())
   solution
 }

@@ -51,7 +51,7 @@ test "serving dark cells keeps the pattern, darkens no cell and otherwise change
 ) {
   set_time_limit(120s)
   scenario = scenario_of(channel_count, reuse, statements)
-  before = best_patched(scenario)
+  before = best_patched(scenario, none)
   after = solve(scenario)
   expect after.pattern == before.pattern
 

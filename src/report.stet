@@ -1,5 +1,6 @@
 // Puts a plan into words and tables.
 import unicode
+import ./changes { changes }
 import ./channels { Channel }
 import ./closest { closest_reuse }
 import ./hex { Cell }
@@ -27,7 +28,13 @@ fn outcome_of(plan: Plan, cell: Cell) -> Outcome {
 
 fn mark(solution: Solution, cell: Cell, channel: Channel) -> Str {
   if solution.plan.pinned.has((cell, channel)) { return "*" }
-  if solution.pattern.gives(cell, channel) { "" } else { "+" }
+  is_usual = if solution.is_replan {
+    solution.plan.air.has((cell, channel))
+  } else {
+    solution.pattern.gives(cell, channel)
+  }
+
+  if is_usual { "" } else { "+" }
 }
 
 fn marked_channels(solution: Solution, outcome: Outcome) -> List<Text> {
@@ -60,6 +67,22 @@ fn pattern_section(pattern: Pattern) -> Text {
     + unicode.format_table(rows, [:left, :right])
 }
 
+fn changes_section(plan: Plan) -> Text {
+  listed = changes(plan)
+  if listed.is_empty() { return "Changes: none\n" }
+
+  var rows: List<List<Text>> = [["cell", "channel", "change"]]
+  for change in listed {
+    rows.push(["{change.cell}", "{change.channel}", change.kind.label()])
+  }
+
+  added = listed.count(change => change.kind is :added)
+  dropped = listed.size - added
+  cells = Set.of(listed.map(change => change.cell)).size.with_noun("cell")
+  "Changes: {dropped.with_commas()} dropped, {added.with_commas()} added, in {cells}\n"
+    + unicode.format_table(rows, [:left, :right])
+}
+
 fn cell_table(solution: Solution, outcomes: [Outcome]) -> Text {
   var rows: List<List<Text>> = [["cell", "demand", "assigned", "unmet", "channels"]]
   for outcome in outcomes {
@@ -88,11 +111,11 @@ fn label_of(solution: Solution, outcome: Outcome) -> Label {
 pub type Layout = drawing(page_width: Int) | list
 
 fn map_section(solution: Solution, outcomes: [Outcome], layout: Layout) -> Text {
-  :drawing(page_width) =
-    layout else return "Map (* pinned, + patched in)\n{cell_table(solution, outcomes)}"
+  marks = if solution.is_replan { "* pinned, + new" } else { "* pinned, + patched in" }
+  :drawing(page_width) = layout else return "Map ({marks})\n{cell_table(solution, outcomes)}"
 
   labels = outcomes.map(outcome => label_of(solution, outcome))
-  var text = "Map (* pinned, + patched in, !N unmet)\n{honeycomb.draw(labels, page_width)}"
+  var text = "Map ({marks}, !N unmet)\n{honeycomb.draw(labels, page_width)}"
   crowded = outcomes.filter(outcome => not label_of(solution, outcome).fits())
   if not crowded.is_empty() {
     text.add("\nCells with too many channels to draw\n{cell_table(solution, crowded)}")
@@ -151,7 +174,7 @@ pub fn report(solution: Solution, layout: Layout) -> Text {
   outcomes = plan.scenario.needs.keys().sorted().map(cell => outcome_of(plan, cell))
   sections: List<Text> = [
     summary(plan, outcomes),
-    pattern_section(solution.pattern),
+    if solution.is_replan { changes_section(plan) } else { pattern_section(solution.pattern) },
     map_section(solution, outcomes, layout),
     reuse_section(plan),
     unmet_section(solution, outcomes),
