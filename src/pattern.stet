@@ -51,6 +51,44 @@ fn usual_demand(scenario: Scenario) -> Int {
   if demands.is_empty() { 0 } else { demands[(demands.size - 1) / 2] }
 }
 
+// The group in which the most cells have a channel on the air, and how many do.
+data Home { group: GroupId, count: Int }
+
+// The result is the same for any order of the air.
+fn homes_of(lattice: Lattice, air: [(Cell, Channel)]) -> Map<Channel, Home> {
+  var counts = Map<(Channel, GroupId), Int>()
+  for (cell, channel) in air { counts.increment((channel, lattice.group_of(cell))) }
+
+  var homes = Map<Channel, Home>()
+  for (channel, group), count in counts {
+    edit home = homes.get_or_insert(channel, Home { group, count })
+    if (-count, group) < (-home.count, home.group) { home = Home { group, count } }
+  }
+
+  homes
+}
+
+// Returns how much of the air repeats along a lattice. That's all of it if it was laid by this one.
+pub fn fit(lattice: Lattice, air: [(Cell, Channel)]) -> Int {
+  homes_of(lattice, air).values().sum(home => home.count)
+}
+
+// Gives each group the channels that it has kept on the air, the most used first and at most
+// `layer_count` of them. Returns every channel that was kept, since no other group can be dealt it.
+fn Pattern.continue_air(edit self, edit plan: Plan, layer_count: Int) -> Set<Channel> {
+  kept = plan.air.keys().filter(((cell, channel)) => plan.is_user(cell, channel))
+  homes = homes_of(@lattice, kept)
+  for channel in homes.keys().sorted_by(channel => (-homes[channel].count, channel)) {
+    edit group = @groups[homes[channel].group]
+    if group.channels.size < layer_count {
+      group.channels.push(channel)
+      for cell in group.cells { plan.assign(cell, channel) }
+    }
+  }
+
+  Set.of(homes.keys())
+}
+
 // A group's place in the queue for its first channel, its second, and so on.
 data Slot { group: GroupId, layer: Int, takers: Int }
 
@@ -166,14 +204,21 @@ fn best_channels(plan: Plan, tally: Tally, count: Int) -> List<Channel> {
   channels
 }
 
-// Deals channels to the groups, and assigns each to every cell of its group that can take it.
+// Deals channels to the groups, and assigns each to every cell of its group that can take it. A
+// group is only dealt what it doesn't already have on the air.
 pub fn Pattern.lay(edit self, edit plan: Plan) {
   claim every cell: Cell { @has(cell) == (old self).has(cell) }
 
   needy = @cells().filter(cell => plan.scenario.needs[cell].demand > 0)
   tally = Tally(plan.scenario, needy)
-  slots = slots_of(self, plan.scenario, min(usual_demand(plan.scenario), tally.usable_count()))
-  supply = best_channels(plan, tally, slots.size + pool_size)
+  layer_count = min(usual_demand(plan.scenario), tally.usable_count())
+  on_air = @continue_air(edit plan, layer_count)
+  var slots = slots_of(self, plan.scenario, layer_count)
+    .filter(slot => slot.layer > @groups[slot.group].channels.size)
+  supply = best_channels(plan, tally, slots.size + pool_size + on_air.size)
+    .filter(channel => not on_air.has(channel))
+  slots.truncate(supply.size)
+
   var pool = List<Channel>(), next = 0
   for batch in slots.chunks(batch_size) {
     while pool.size < pool_size and next < supply.size {

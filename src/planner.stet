@@ -5,7 +5,7 @@ import ./dark { can_be_served, serve_dark_cells }
 import ./hex { Cell }
 import ./lattice { Lattice, candidates }
 import ./patch { patch }
-import ./pattern { Pattern }
+import ./pattern { Pattern, fit }
 import ./plan { Plan, pins_keep_rules }
 import ./scenario { Air, Scenario }
 
@@ -57,9 +57,14 @@ fn best_patched(scenario: Scenario, air: Air?) -> Solution {
     candidates(scenario.reuse)
   }
 
-  var best = solve_with(scenario, air, lattices[0])
-  for lattice in lattices[1..] {
-    if best.plan.total_unmet() == 0 { break }
+  // The lattice that fits the air best goes first. Another is only worth the time if more is unmet
+  // than it would put out of step. With no air, they all fit alike.
+  on_air = air?.channels.keys() else []
+  ranked = lattices.map(lattice => (lattice, fit(lattice, on_air))).sorted_by(pair => -pair.1)
+  (first, best_fit) = ranked[0]
+  var best = solve_with(scenario, air, first)
+  for (lattice, its_fit) in ranked[1..] {
+    if best.plan.total_unmet() <= best_fit - its_fit { break }
     other = solve_with(scenario, air, lattice)
     if other.plan.total_unmet() < best.plan.total_unmet() { best = other }
   }

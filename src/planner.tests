@@ -1,6 +1,8 @@
-import ./drawn { Few, SmallChannel, SmallReuse, Statement, distance }
+import ./drawn { Few, SmallChannel, SmallReuse, Spot, Statement, distance }
 import ./hex { Cell }
-import ./parse { parse }
+import ./changes { changes }
+import ./parse { parse, parse_air }
+import ./report { saved_text }
 
 type Small = Int where -4 <= it <= 4
 
@@ -135,4 +137,73 @@ test "a lattice that's given is used, even if another would do better" {
   solution = solve(parse("channels 7\nreuse 3\nlattice 3,0 0,3\ndemand 1 at 0,0 radius 6"))
   expect solution.pattern.lattice == Lattice { u: Cell { q: 3, r: 0 }, v: Cell { q: 0, r: 3 } }
   expect solution.pattern.groups.size == 9 and solution.plan.total_unmet() > 0
+}
+
+// Plans one scenario afresh, saves it, and re-plans another from that.
+fn replanned(before: Str, after: Str) -> Plan {
+  air = Air { channels: parse_air(saved_text(solve(parse(before)).plan)) }
+  solve(parse(after), air).plan
+}
+
+fn expect_continued(before: Str, more_map: Str) {
+  plan = replanned(before, before + more_map)
+  expect plan.total_unmet() == 0 and changes(plan).all(change => change.kind is :added)
+}
+
+test "enlarging a map continues its pattern, however little of it was on the air" (
+  old_areas: List<(Spot, Few)>,
+  first: Spot,
+  spare: Few,
+) {
+  set_time_limit(120s)
+  (setting, groups) = each(
+    ("reuse 1", 1),
+    ("reuse 2", 3),
+    ("reuse 3", 7),
+    ("reuse 4", 12),
+    ("reuse 3\nlattice 4,0 1,3", 12),
+  )
+  demand = each(1, 2)
+  var text = "{setting}\nchannels {groups * demand + spare}\ndemand {demand} at {first.cell()}\n"
+  for (spot, radius) in old_areas.first_items(3) {
+    text += "demand {demand} at {spot.cell()} radius {radius}\n"
+  }
+
+  expect_continued(text, "demand {demand} at 2,1 radius 7")
+}
+
+test "a narrow map's pattern is continued" {
+  row = "channels 3\nreuse 3\ndemand 1 at 0,0 to {each(0, 2, 3, 20)},0\n"
+  expect_continued(row, "demand 1 at -30,0 to 30,0")
+}
+
+test "a pattern with over a thousand channels is continued" {
+  expect_continued(
+    "channels 1200\nreuse 2\ndemand 400 at 0,0 to 1,0\n",
+    "demand 400 at 0,0 radius 2",
+  )
+}
+
+test "new cells follow the lattice and the channels that the pins once called for" {
+  setting = "channels 7\nreuse 3\ndemand 1 at 0,0 radius 3\n"
+  pins = "pin 5 at 0,0\npin 5 at {each("2,1", "1,2")}"
+  expect replanned(setting + pins, setting + "demand 1 at 5,5 radius 9").total_unmet() == 0
+}
+
+test "a group whose channel is now banned everywhere gets a spare one" {
+  setting = "channels 8\nreuse 3\ndemand 1 at 0,0 radius 6\n"
+  plan = replanned(setting, setting + "forbid 3 at 0,0 radius 6")
+  expect plan.total_unmet() == 0
+  expect changes(plan).all(change => change.channel == if change.kind is :added { 8 } else { 3 })
+}
+
+test "with nothing on the air, the plan is the one that's made afresh" (
+  channel_count: SmallChannel,
+  reuse: SmallReuse,
+  statements: List<Statement>,
+) {
+  set_time_limit(120s)
+  scenario = scenario_of(channel_count, reuse, statements)
+  expect saved_text(solve(scenario, Air { channels: Set() }).plan)
+    == saved_text(solve(scenario).plan)
 }
