@@ -1,12 +1,14 @@
 #!/usr/bin/env python3
 # Checks what the built program prints against the rules in NOTES.md, with none of its code. This
-# covers what the proofs don't: reading the scenario and printing the plan.
+# covers what the proofs don't: reading the scenario and the air, and printing and saving the plan.
+import functools
 import itertools
 import os
 import random
 import re
 import subprocess
-from collections import defaultdict, namedtuple
+from collections import Counter, defaultdict, namedtuple
+from pathlib import Path
 
 ORIGIN = (0, 0)
 CELL_COLUMNS = "cell demand assigned unmet channels"
@@ -229,13 +231,14 @@ def check_closest(scenario, held, lines):
             assert int(distance) == min(steps(a, b) for a in cells for b in cells if a != b)
 
 
-def check(scenario):
-    """Checks every line that --list prints, and returns the sections."""
-    sections = sections_of(scenario.text(), "--list")
+def check(scenario, *options):
+    """Checks every line that --list prints, apart from Changes, and returns the sections."""
+    sections = sections_of(scenario.text(), "--list", *options)
     summary, pattern, cells, closest, unmet = sections
     rows = table(cells, CELL_COLUMNS)
     held = check_cells(scenario, rows)
-    check_pattern(scenario, pattern, rows)
+    if "--from" not in options:
+        check_pattern(scenario, pattern, rows)
     check_closest(scenario, held, closest)
 
     short = [row for row in rows if row[3] != "0"]
@@ -253,9 +256,9 @@ def check(scenario):
     return sections
 
 
-def check_drawing(scenario, listed):
+def check_drawing(scenario, listed, *options):
     """Checks that the drawing says what the list did."""
-    sections = sections_of(scenario.text(), "--width", "60")
+    sections = sections_of(scenario.text(), "--width", "60", *options)
     assert sections[:2] + sections[-2:] == listed[:2] + listed[-2:]
 
     drawn = {}
@@ -284,6 +287,131 @@ def check_mistakes(scenario):
         result = run(text)
         assert (result.returncode, result.stdout) == (1, ""), text
         assert result.stderr.startswith(f"hexplan: line {line_number}: "), (text, result.stderr)
+
+
+def pairs_in(sections, mark=""):
+    """Returns each cell of the map with each of its channels that has this mark."""
+    rows = table(sections[2], CELL_COLUMNS)
+    return {(to_cell(row[0]), channel) for row in rows for channel in channels_of(row[4:], mark)}
+
+
+def saved_text(pairs):
+    lines = itertools.groupby(sorted(pairs), key=lambda pair: pair[0])
+    return "".join(f"{cell_text(cell)} {' '.join(str(c) for _, c in its)}\n" for cell, its in lines)
+
+
+def users_near(scenario, pairs, cell, channel):
+    return [other for other in around(cell, scenario.reuse - 1) if (other, channel) in pairs]
+
+
+def keep(scenario, air):
+    """Follows steps 1 and 2 of re-planning. Returns what's then held, and why the rest isn't."""
+    held = {(cell, channel) for cell, channels in scenario.pins.items() for channel in channels}
+    counts, reasons = Counter(cell for cell, _ in held), {}
+    for cell, channel in sorted(air - held):
+        if cell not in scenario.demand:
+            reasons[cell, channel] = "off the map"
+        elif channel not in scenario.channels:
+            reasons[cell, channel] = "no such channel"
+        elif channel in scenario.forbidden[cell]:
+            reasons[cell, channel] = "forbidden"
+        elif users_near(scenario, held, cell, channel):
+            reasons[cell, channel] = "too close"
+        elif counts[cell] == scenario.demand[cell]:
+            reasons[cell, channel] = "over demand"
+        else:
+            held.add((cell, channel))
+            counts[cell] += 1
+    return held, reasons
+
+
+def read_changes(lines):
+    if lines == ["Changes: none"]:
+        return {}
+    rows = table(lines, "cell channel change")
+    changes = {(to_cell(cell), int(channel)): " ".join(words) for cell, channel, *words in rows}
+    assert list(changes) == sorted(changes) and len(changes) == len(rows) > 0
+    added = list(changes.values()).count("added")
+    cells = counted(len({cell for cell, _ in changes}), "cell")
+    assert lines[0] == f"Changes: {len(rows) - added:,} dropped, {added:,} added, in {cells}"
+    return changes
+
+
+def check_no_move_is_left(scenario, plan, costly):
+    """No short cell could win a channel by moves that leave the costly channels alone."""
+    counts = Counter(cell for cell, _ in plan)
+
+    def allowed(cell):
+        return scenario.channels - scenario.forbidden[cell]
+
+    @functools.cache
+    def has_free_channel(cell):
+        return any(not users_near(scenario, plan, cell, channel) for channel in allowed(cell))
+
+    for cell, demand in scenario.demand.items():
+        for channel in allowed(cell) if counts[cell] < demand else []:
+            assert any(
+                other == cell
+                or channel in scenario.pins[other]
+                or (other, channel) in costly
+                or not has_free_channel(other)
+                for other in users_near(scenario, plan, cell, channel)
+            ), (cell, channel)
+
+
+def check_replan(scenario, air, allowance, rng):
+    """Checks a re-plan from this air, and returns its changes."""
+    lines = [f"{cell_text(cell)} {channel}\n" for cell, channel in sorted(air)]
+    lines += rng.sample(lines, len(lines) // 4) + ["# 0,0 1\n", "\r\n", "0,0\n"]
+    rng.shuffle(lines)
+    Path("air").write_text(saved_text(air))
+    Path("saved").write_text("".join(lines))
+    retune = ["--retune", str(allowance)]
+    listed = check(scenario, "--from", "saved", "--save", "saved", *retune)
+    check_drawing(scenario, listed, "--from", "air", *retune)
+
+    plan, changes = pairs_in(listed), read_changes(listed[1])
+    assert Path("saved").read_text() == saved_text(plan)
+    assert set(changes) == air ^ plan
+    assert {pair for pair, words in changes.items() if words == "added"} == plan - air
+    assert pairs_in(listed, "+") == plan - air - pairs_in(listed, "*")
+
+    kept, reasons = keep(scenario, air)
+    counts = Counter(cell for cell, _ in kept)
+    for cell, channel in air - plan:
+        close = [other for other in around(cell, scenario.reuse - 1) if other in scenario.demand]
+        if changes[cell, channel] == "given up":
+            assert any(counts[other] == 0 < scenario.demand[other] for other in close)
+        elif changes[cell, channel] != "moved":
+            assert changes[cell, channel] == reasons[cell, channel]
+
+    assert list(changes.values()).count("moved") <= allowance
+    if "given up" not in changes.values():
+        assert not counts - Counter(cell for cell, _ in plan)
+    check_no_move_is_left(scenario, plan, costly=air if allowance < len(air) else set())
+    assert sections_of(scenario.text(), "--from", "saved")[1] == ["Changes: none"]
+    return changes
+
+
+def check_replans(scenario, listed, rng):
+    """Re-plans a scenario from its own plan, and then from a damaged one after an edit."""
+    air = pairs_in(listed)
+    assert sections_of(scenario.text(), "--list", "--save", "air") == listed
+    assert Path("air").read_text() == saved_text(air)
+    assert sections_of(scenario.text(), "--from", "air")[1] == ["Changes: none"]
+
+    cells = sorted(scenario.demand)
+    free = [cell for cell in cells if not scenario.pins[cell]] + [(-50, 50)]
+    for cell in rng.choices(free, k=4):
+        scenario.add_demand(rng.randint(0, 5), single(cell))
+    for cell in rng.choices(free, k=rng.randint(0, 9)):
+        scenario.forbid([sorted(rng.choices(sorted(scenario.channels), k=2))], single(cell))
+
+    share = rng.choice([0, 0.1, 0.9])
+    air = {pair for pair in sorted(air) if rng.random() >= share}
+    for cell in rng.choices(cells, k=int(share * len(cells))):
+        air.add((rng.choice(around(cell, 1)), rng.randint(1, len(scenario.channels) + 1)))
+    return check_replan(scenario, air, rng.choice([0, 0, 1, 2, 5, 1_000_000_000]), rng)
 
 
 def draw_scenario(rng):
@@ -335,6 +463,7 @@ def draw_busy_region(rng):
     return scenario
 
 
+kinds_of_change = set()
 for seed in range(240):
     rng = random.Random(seed)
     scenario = draw_scenario(rng) if seed < 200 else draw_busy_region(rng)
@@ -344,9 +473,12 @@ for seed in range(240):
         check_drawing(scenario, listed)
         check_mistakes(scenario)
         assert sections_of(shuffled, "--list") == listed, shuffled
+        kinds_of_change.update(check_replans(scenario, listed, rng).values())
     except Exception:
         print(scenario.text())
         raise
+
+assert len(kinds_of_change) == 8, kinds_of_change
 
 # The two cells in the middle have too many channels to draw.
 crowded = Scenario(40, reuse=2)
@@ -360,4 +492,7 @@ large.add_demand(2, disc(ORIGIN, 182))
 large.add_demand(5, disc((9, 9), 40))
 large.forbid([(1, 3)], disc((-100, 0), 20))
 large.pin([7], (3, 3))
-check(large)
+air = pairs_in(check(large))
+large.forbid([(1, 14)], disc((60, 0), 15))
+large.add_demand(2, block((150, -100), (200, 0)))
+assert len(check_replan(large, air, 100, random.Random(0))) > 2000
