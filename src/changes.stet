@@ -16,7 +16,8 @@ pub fn Kind.label(self) -> Str {
 pub data Change { cell: Cell, channel: Channel, kind: Kind }
 
 fn differences(plan: Plan) -> Set<(Cell, Channel)> {
-  var found = plan.air.filter(((cell, channel)) => not plan.is_user(cell, channel))
+  left = plan.not_kept.keys() + plan.released.keys()
+  var found = Set.of(left.filter(((cell, channel)) => not plan.is_user(cell, channel)))
   for cell, _ in plan.scenario.needs {
     for channel in plan.channels(cell) {
       if not plan.air.has((cell, channel)) { found.add((cell, channel)) }

@@ -76,13 +76,18 @@ pub fn fit(lattice: Lattice, air: [(Cell, Channel)]) -> Int {
 // Gives each group the channels that it has kept on the air, the most used first and at most
 // `layer_count` of them. Returns every channel that was kept, since no other group can be dealt it.
 fn Pattern.continue_air(edit self, edit plan: Plan, layer_count: Int) -> Set<Channel> {
-  kept = plan.air.keys().filter(((cell, channel)) => plan.is_user(cell, channel))
+  kept = plan.air.keys().filter(pair => not plan.not_kept.has(pair))
   homes = homes_of(@lattice, kept)
   for channel in homes.keys().sorted_by(channel => (-homes[channel].count, channel)) {
     edit group = @groups[homes[channel].group]
-    if group.channels.size < layer_count {
-      group.channels.push(channel)
-      for cell in group.cells { plan.assign(cell, channel) }
+    if group.channels.size < layer_count { group.channels.push(channel) }
+  }
+
+  for _, group in @groups {
+    if group.channels.is_empty() { continue }
+    short = group.cells.filter(cell => plan.unmet(cell) > 0)
+    for channel in group.channels {
+      for cell in short { plan.assign(cell, channel) }
     }
   }
 

@@ -195,12 +195,8 @@ pub fn Plan.assign(edit self, cell: Cell, channel: Channel) -> ignorable Bool {
 
 // Keeps a channel that's on the air, or notes why it can't be kept.
 fn Plan.keep(edit self, cell: Cell, channel: Channel) {
-  if not @is_user(cell, channel) {
-    if @refusal(cell, channel) is some(refusal) {
-      @not_kept[(cell, channel)] = refusal
-    } else {
-      @assign(cell, channel)
-    }
+  if not @assign(cell, channel) and not @is_user(cell, channel) {
+    @not_kept[(cell, channel)] = @refusal(cell, channel) else panic("it was refused for a reason")
   }
 
   @air.add((cell, channel))
@@ -209,6 +205,7 @@ fn Plan.keep(edit self, cell: Cell, channel: Channel) {
 // Keeps what it can of the air, cell by cell and lowest channel first.
 pub fn Plan.keep_all(edit self, air: Air) {
   @allowance = air.allowance
+  @air.reserve(air.channels.size)
   for (cell, channel) in air.channels.keys().sorted() { @keep(cell, channel) }
 }
 

@@ -57,14 +57,14 @@ fn best_patched(scenario: Scenario, air: Air?) -> Solution {
     candidates(scenario.reuse)
   }
 
-  // The lattice that fits the air best goes first. Another is only worth the time if more is unmet
-  // than it would put out of step. With no air, they all fit alike.
+  // The lattice that fits the air best goes first. Another is only worth the time if it fits
+  // perfectly, as all do with no air, or if more is unmet than there was on the air.
   on_air = air?.channels.keys() else []
   ranked = lattices.map(lattice => (lattice, fit(lattice, on_air))).sorted_by(pair => -pair.1)
-  (first, best_fit) = ranked[0]
-  var best = solve_with(scenario, air, first)
+  var best = solve_with(scenario, air, ranked[0].0)
   for (lattice, its_fit) in ranked[1..] {
-    if best.plan.total_unmet() <= best_fit - its_fit { break }
+    tolerated = if its_fit == on_air.size { 0 } else { on_air.size }
+    if best.plan.total_unmet() <= tolerated { break }
     other = solve_with(scenario, air, lattice)
     if other.plan.total_unmet() < best.plan.total_unmet() { best = other }
   }

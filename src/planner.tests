@@ -177,6 +177,12 @@ test "a narrow map's pattern is continued" {
   expect_continued(row, "demand 1 at -30,0 to 30,0")
 }
 
+test "a few cells on the air don't tie a large map to a lattice that suits it badly" {
+  row = "reuse 3\nchannels 3\ndemand 1 at 0,0 to 5,0"
+  plan = replanned(row, "reuse 3\nchannels 7\ndemand 1 at 30,0 radius 12")
+  expect plan.total_unmet() == 0
+}
+
 test "a pattern with over a thousand channels is continued" {
   expect_continued(
     "channels 1200\nreuse 2\ndemand 400 at 0,0 to 1,0\n",

@@ -9,20 +9,20 @@ import subprocess
 too_slow = []
 
 
-def seconds(text, exit_code=0):
+def seconds(text, *options, exit_code=0):
     def used():
         usage = resource.getrusage(resource.RUSAGE_CHILDREN)
         return usage.ru_utime + usage.ru_stime
 
     before = used()
-    command = [os.environ["PROGRAM"], "--list"]
+    command = [os.environ["PROGRAM"], "--list", *options]
     result = subprocess.run(command, input=text, text=True, capture_output=True, timeout=300)
     assert result.returncode == exit_code, result.stderr
     return used() - before
 
 
-def check(name, text, plain_seconds):
-    times = seconds(text) / plain_seconds
+def check(name, text, plain_seconds, *options):
+    times = seconds(text, *options) / plain_seconds
     print(f"{name}: {times:.1f} times as long as the plain scenario")
     if times > 8:
         too_slow.append(name)
@@ -71,5 +71,25 @@ def check_dark_cells():
 
 
 check_dark_cells()
+
+
+def check_replan(name, before, after, plain=None):
+    """Re-planning costs about as much as planning afresh."""
+    seconds(before, "--save", "air")
+    plain_seconds = seconds(plain or after)
+    for allowance in ["0", "1000000000"]:
+        options = ["--from", "air", "--retune", allowance]
+        check(f"{name}, with --retune {allowance}", after, plain_seconds, *options)
+
+
+def square(channel_count, reuse, side=250):
+    return f"channels {channel_count}\nreuse {reuse}\ndemand 2 at 1,1 to {side},{side}\n"
+
+
+check_replan("a new ban", square(14, 3), square(14, 3) + "forbid 1-4 at 9,9 radius 2")
+check_replan("a larger map", square(14, 3, side=100), square(14, 3))
+check_replan("an unchanged shortage", square(12, 3), square(12, 3))
+busy = "channels 200000\nreuse 2\ndemand 1 at 0,0 radius 3\ndemand 150000 at 0,0\n"
+check_replan("a very busy cell", busy, busy + "demand 100000 at 0,0")
 
 assert not too_slow, too_slow
