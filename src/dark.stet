@@ -1,7 +1,7 @@
 // Serves the cells that patching left with no channel, from neighbors that can spare one.
 import ./channels { Channel, is_in }
 import ./hex { Cell, max_number, steps }
-import ./patch { patch }
+import ./patch { patch_after }
 import ./plan { Plan }
 
 fn is_dark(plan: Plan, cell: Cell) -> Bool {
@@ -170,23 +170,23 @@ pub fn serve_dark_cells(edit plan: Plan, cells: [Cell]) {
     invariant identical(plan, old plan) or every cell in cells { plan.is_filled(cell) }
 
     spec start = plan
-    var has_served = false
+    var served = List<Cell>()
     for done, cell in cells {
       invariant identical(plan.scenario, start.scenario) and darkens_nobody(start, plan)
-      invariant if has_served {
+      invariant if not served.is_empty() {
         (any first in cells { can_be_served(start, first) })
           and any winner in cells { is_dark(start, winner) and not is_dark(plan, winner) }
       } else {
         identical(plan, start) and every other in cells[..done] { not can_be_served(start, other) }
       }
 
-      if serve(edit plan, cell) { has_served = true }
+      if serve(edit plan, cell) { served.push(cell) }
     }
 
-    if not has_served { return }
+    if served.is_empty() { return }
 
     // This may give a cell a channel to spare, so only a pass that serves nobody is the last.
-    patch(edit plan, cells)
+    patch_after(edit plan, cells, served)
     proof serving_cuts_the_dark_count(start, plan, cells)
   }
 }

@@ -1,5 +1,6 @@
 import ./drawn { Few, Spot, distance }
 import ./parse { parse }
+import ./patch { patch }
 import ./scenario { Scenario }
 
 const middle = Cell { q: 0, r: 0 }

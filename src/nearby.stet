@@ -55,6 +55,12 @@ pub fn Nearby.new(reach: Reach) -> Nearby {
   Nearby { reach, tiles: Map() }
 }
 
+pub fn Nearby.of(cells: [Cell], reach: Reach) -> Nearby {
+  var nearby = Nearby(reach)
+  for cell in Set.of(cells) { nearby.add(cell) }
+  nearby
+}
+
 pub fn Nearby.add(edit self, cell: Cell) {
   proved require not @has(cell)
   claim every other: Cell { @has(other) == (other == cell or (old self).has(other)) }
@@ -113,6 +119,20 @@ pub fn Nearby.close_to(self, cell: Cell) -> List<Cell> {
 
     cells = @tiles.get(home.shifted(shift)) else continue
     found.append(cells.filter(other => steps(cell, other) < @reach))
+  }
+
+  found
+}
+
+// Returns the cells of the set that are fewer than `reach` steps from any of these, and some that
+// are a little further. Each tile is read once, however many of them are near it.
+pub fn Nearby.around(self, centers: [Cell]) -> List<Cell> {
+  var seen = Set<Tile>(), found = List<Cell>()
+  for center in centers {
+    for shift in shifts {
+      tile = tile_of(center, @reach).shifted(shift)
+      if seen.add(tile) and @tiles.get(tile) is some(cells) { found.extend(cells) }
+    }
   }
 
   found

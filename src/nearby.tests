@@ -20,3 +20,15 @@ test "agrees with looking at every cell" (
   expect nearby.has_close(center) == (close.size > 0)
   expect nearby.close_to(center).sorted() == close.sorted()
 }
+
+test "the cells around several include each that's close to one, once" (
+  places: List<(Small, Small)>,
+  from: List<(Small, Small)>,
+  reach: SmallReach,
+) {
+  cells = places.map(((q, r)) => Cell { q, r })
+  centers = from.map(((q, r)) => Cell { q, r })
+  found = Nearby.of(cells, reach).around(centers)
+  expect Set.of(found).size == found.size and Set.of(cells).has_all(Set.of(found))
+  expect cells.all(cell => found.has(cell) or centers.all(center => steps(center, cell) >= reach))
+}

@@ -1,6 +1,7 @@
 // Adds channels, a cell at a time, wherever a plan is still short.
 import ./channels { Channel }
 import ./hex { Cell, max_number, steps }
+import ./nearby { Nearby }
 import ./plan { Plan }
 
 spec fn nobody_loses(before: Plan, after: Plan) -> Bool {
@@ -242,6 +243,64 @@ proof fn a_win_cuts_the_shortfall(before: Plan, after: Plan, cells: [Cell]) {
   }
 }
 
+// Gives out what's free, then makes room once for each cell that's still short. Returns the cells
+// that won a channel that way.
+fn patch_once(edit plan: Plan, cells: [Cell]) -> List<Cell> {
+  claim nobody_loses(old plan, plan)
+  claim every winner in result { plan.unmet(winner) < (old plan).unmet(winner) }
+  claim if result.is_empty() {
+    every cell in cells { plan.is_filled(cell) }
+  }
+
+  fill(edit plan, cells)
+  spec filled = plan
+
+  var winners = List<Cell>(), searches: Searches = Map()
+  short = cells.filter(cell => plan.unmet(cell) > 0)
+  for cell in short.sorted_by(cell => plan.channels(cell).size) {
+    invariant not winners.is_empty() or identical(plan, filled)
+    invariant identical(plan.scenario, old plan.scenario) and nobody_loses(old plan, plan)
+    invariant every winner in winners { plan.unmet(winner) < (old plan).unmet(winner) }
+
+    if make_room(edit plan, cell, edit searches) { winners.push(cell) }
+  }
+
+  winners
+}
+
+// Goes on patching after these cells have had channels from their neighbors, until no more can be
+// won. That may free a channel for others, so only a pass with no winners is the last.
+pub fn patch_after(edit plan: Plan, cells: [Cell], take winners: List<Cell>) {
+  proved require not winners.is_empty()
+  claim nobody_loses(old plan, plan)
+  claim every cell in cells { plan.is_filled(cell) }
+  claim never panics
+  claim terminates
+
+  // An air that no longer suits the scenario may take hundreds of passes, so a re-plan's only visit
+  // the cells that a win could help. A winner's neighbor lets a channel go, which that cell's
+  // neighbor may move to, which makes room for a third. A plan that's made afresh visits them all,
+  // since leaving any out could change which channels it gets.
+  is_local = not plan.air.is_empty()
+  index = Nearby.of(if is_local { cells } else { [] }, 3 * (plan.scenario.reuse - 1) + 1)
+  loop {
+    decreases shortfall(plan, plan.scenario.needs.keys())
+
+    spec start = plan
+    winners = if is_local {
+      patch_once(edit plan, index.around(winners))
+    } else {
+      patch_once(edit plan, cells)
+    }
+
+    if winners.is_empty() { break }
+    proof a_win_cuts_the_shortfall(start, plan, plan.scenario.needs.keys())
+  }
+
+  // This should find nothing. It's here so that no rule depends on which cells were visited.
+  if is_local { fill(edit plan, cells) }
+}
+
 // Patches the plan until no more can be won. No cell ends with fewer channels than it had.
 pub fn patch(edit plan: Plan, cells: [Cell]) {
   claim nobody_loses(old plan, plan)
@@ -249,27 +308,6 @@ pub fn patch(edit plan: Plan, cells: [Cell]) {
   claim never panics
   claim terminates
 
-  loop {
-    decreases shortfall(plan, cells)
-
-    spec start = plan
-    fill(edit plan, cells)
-    spec filled = plan
-
-    // A move may free a channel for others, so only a pass with no moves is the last.
-    var has_won = false, searches: Searches = Map()
-    short = cells.filter(cell => plan.unmet(cell) > 0)
-    for cell in short.sorted_by(cell => plan.channels(cell).size) {
-      invariant has_won or identical(plan, filled)
-      invariant identical(plan.scenario, start.scenario) and nobody_loses(start, plan)
-      invariant if has_won {
-        any winner in cells { plan.unmet(winner) < start.unmet(winner) }
-      }
-
-      if make_room(edit plan, cell, edit searches) { has_won = true }
-    }
-
-    if not has_won { return }
-    proof a_win_cuts_the_shortfall(start, plan, cells)
-  }
+  winners = patch_once(edit plan, cells)
+  if not winners.is_empty() { patch_after(edit plan, cells, winners) }
 }

@@ -47,3 +47,19 @@ test "neighbors move only if all their on-air channels fit the allowance" {
   expect patched_within(allowance, air)
     == if allowance >= cost { [[2], [1], [2]] } else { [[1], [], [1]] }
 }
+
+test "in a re-plan, a win makes room for a cell three neighbors away" {
+  // The third cell can only move to channel 2 once the second has left it, which it does for the
+  // first. The last cell has had its turn by then.
+  (start, gap) = (each(0..10), each(1, 2, 3))
+  row = [0, 1, 2, 3].map(index => Cell { q: start + index * gap, r: 0 })
+  var text = "channels 3\nreuse {gap + 1}\n"
+  for index, banned in ["1 3", "1", "3", "2 3"] {
+    text += "demand 1 at {row[index]}\nforbid {banned} at {row[index]}\n"
+  }
+
+  var plan = Plan(parse(text))
+  plan.keep_all(Air { channels: parse_air("{row[1]} 2\n{row[2]} 1"), allowance: 2 })
+  patch(edit plan, row.reversed())
+  expect row.map(cell => copy plan.channels(cell)) == [[2], [3], [2], [1]]
+}

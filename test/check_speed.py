@@ -92,4 +92,8 @@ check_replan("an unchanged shortage", square(12, 3), square(12, 3))
 busy = "channels 200000\nreuse 2\ndemand 1 at 0,0 radius 3\ndemand 150000 at 0,0\n"
 check_replan("a very busy cell", busy, busy + "demand 100000 at 0,0")
 
+# What's kept of this air leaves a shortage all over the map, so it's compared with one. Each win
+# then leads to the next, along the map's edge.
+check_replan("a longer reuse distance", square(24, 3), square(24, 4), plain=square(20, 4))
+
 assert not too_slow, too_slow
