@@ -131,6 +131,10 @@ spec fn is_moved(cell: Cell, moves: [Move]) -> Bool {
   any move in moves { move.cell == cell }
 }
 
+spec fn cost_of(plan: Plan, moves: [Move], from: Channel) -> Int {
+  moves.count(move => plan.move_counts(move.cell, from))
+}
+
 // Where each cell's search for a free channel has got to. A pass goes on from there, so a cell
 // tries each channel about once, however often it's asked to move. One that's freed behind its
 // search waits for the next pass.
@@ -157,6 +161,8 @@ fn moves_to_clear(
     }
   }
 
+  claim if result is some(moves) { cost_of(plan, moves, channel) <= plan.allowance_left() }
+
   var moves = List<Move>()
   blockers = plan.blockers(cell, channel)
   cost = blockers.count(blocker => plan.move_counts(blocker, channel))
@@ -164,6 +170,8 @@ fn moves_to_clear(
 
   for done, blocker in blockers {
     invariant moves.size == done
+    invariant cost_of(plan, moves, channel)
+      == blockers[..done].count(other => plan.move_counts(other, channel))
     invariant every index, move in moves {
       move.cell == blockers[index] and can_move(plan, move, channel)
     }
@@ -182,6 +190,7 @@ fn moves_to_clear(
 fn move_aside(edit plan: Plan, moves: [Move], from: Channel) {
   proved require moves.all_distinct(move => move.cell)
   proved require every move in moves { can_move(plan, move, from) }
+  proved require cost_of(plan, moves, from) <= plan.allowance_left()
   claim never panics
   claim every cell: Cell { plan.channels(cell).size == (old plan).channels(cell).size }
   claim every cell: Cell {
@@ -190,6 +199,16 @@ fn move_aside(edit plan: Plan, moves: [Move], from: Channel) {
 
   for done, move in moves {
     invariant every index in done..moves.size { can_move(plan, moves[index], from) }
+    invariant every cell: Cell {
+      if plan.holds(cell, from) {
+        (old plan).holds(cell, from) and not is_moved(cell, moves[..done])
+      }
+    }
+
+    invariant plan.allowance_left() >= cost_of(old plan, moves[done..], from)
+    invariant every cell: Cell {
+      if plan.move_counts(cell, from) { (old plan).move_counts(cell, from) }
+    }
 
     prove every index in done + 1..moves.size {
       moves[index].cell != move.cell and steps(moves[index].cell, move.cell) >= plan.scenario.reuse
@@ -285,6 +304,7 @@ pub fn patch_after(edit plan: Plan, cells: [Cell], take winners: List<Cell>) {
   index = Nearby.of(if is_local { cells } else { [] }, 3 * (plan.scenario.reuse - 1) + 1)
   loop {
     decreases shortfall(plan, plan.scenario.needs.keys())
+    invariant identical(plan.scenario, old plan.scenario) and nobody_loses(old plan, plan)
 
     spec start = plan
     winners = if is_local {
@@ -294,6 +314,7 @@ pub fn patch_after(edit plan: Plan, cells: [Cell], take winners: List<Cell>) {
     }
 
     if winners.is_empty() { break }
+    prove plan.unmet(winners[0]) < start.unmet(winners[0]) and plan.scenario.needs.has(winners[0])
     proof a_win_cuts_the_shortfall(start, plan, plan.scenario.needs.keys())
   }
 

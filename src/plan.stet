@@ -45,6 +45,21 @@ pub type Plan {
     every channel in channels { channels.count(other => other == channel) == 1 }
   }
 
+  // A channel on the air is still in its cell, or else there's a reason that it left.
+  claim every cell: Cell, channel: Channel {
+    if @air.has((cell, channel)) {
+      @holds(cell, channel) or @not_kept.has((cell, channel)) or @released.has((cell, channel))
+    } else {
+      not @not_kept.has((cell, channel)) and not @released.has((cell, channel))
+    }
+  }
+
+  // No more on-air channels are moved than the allowance.
+  claim @moved.size <= @allowance
+  claim every pair, reason in @released {
+    if reason == :moved { @moved.has(pair) }
+  }
+
   claim every _, users in @users { users.reach == @scenario.reuse }
   claim every cell: Cell, channel: Channel {
     @holds(cell, channel) == (@users.get(channel) is some(users) and users.has(cell))
@@ -193,8 +208,37 @@ pub fn Plan.assign(edit self, cell: Cell, channel: Channel) -> ignorable Bool {
   true
 }
 
+// Returns the first reason to drop a channel that's on the air, in the words of README.md.
+pub spec fn Plan.reason_to_drop(self, cell: Cell, channel: Channel) -> Refusal? {
+  need = @scenario.needs.get(cell) else return :off_the_map
+  if channel > @scenario.channel_count { return :no_such_channel }
+  if is_in(channel, need.forbidden.spans) { return :forbidden }
+  if any other: Cell {
+    other != cell and @holds(other, channel) and steps(cell, other) < @scenario.reuse
+  } {
+    return :too_close
+  }
+
+  if @channels(cell).size == need.demand and not @holds(cell, channel) { return :demand_met }
+  none
+}
+
 // Keeps a channel that's on the air, or notes why it can't be kept.
 fn Plan.keep(edit self, cell: Cell, channel: Channel) {
+  spec reason = (old self).reason_to_drop(cell, channel)
+  claim never panics
+  claim every other: Cell, any_channel: Channel {
+    is_this = other == cell and any_channel == channel
+    pair = (other, any_channel)
+    @holds(other, any_channel)
+        == ((old self).holds(other, any_channel) or (is_this and reason is none))
+      and @air.has(pair) == (is_this or (old @air).has(pair))
+      and @not_kept.get(pair)
+        == if is_this and reason is not none { reason } else { (old @not_kept).get(pair) }
+  }
+
+  claim every other: Cell { @channels(other).size >= (old self).channels(other).size }
+
   if not @assign(cell, channel) and not @is_user(cell, channel) {
     @not_kept[(cell, channel)] = @refusal(cell, channel) else panic("it was refused for a reason")
   }
@@ -202,11 +246,49 @@ fn Plan.keep(edit self, cell: Cell, channel: Channel) {
   @air.add((cell, channel))
 }
 
+pub spec fn Plan.has_no_air(self) -> Bool { @air.is_empty() and @moved.is_empty() }
+
+// Each channel that wasn't kept would still break a rule.
+pub spec fn Plan.drops_have_cause(self) -> Bool {
+  every cell: Cell, channel: Channel {
+    if @not_kept.has((cell, channel)) { @reason_to_drop(cell, channel) is not none }
+  }
+}
+
 // Keeps what it can of the air, cell by cell and lowest channel first.
 pub fn Plan.keep_all(edit self, air: Air) {
+  proved require @has_no_air()
+  claim @allowance == air.allowance
+  claim every cell: Cell, channel: Channel {
+    @air.has((cell, channel)) == air.channels.has((cell, channel))
+  }
+
+  claim every cell: Cell, channel: Channel {
+    @holds(cell, channel)
+      == ((old self).holds(cell, channel)
+        or (@air.has((cell, channel)) and not @not_kept.has((cell, channel))))
+  }
+
+  claim @drops_have_cause()
+
   @allowance = air.allowance
   @air.reserve(air.channels.size)
-  for (cell, channel) in air.channels.keys().sorted() { @keep(cell, channel) }
+  pairs = air.channels.keys().sorted()
+  for done, pair in pairs {
+    invariant every cell: Cell, channel: Channel {
+      @air.has((cell, channel)) == pairs[..done].has((cell, channel))
+    }
+
+    invariant every cell: Cell, channel: Channel {
+      @holds(cell, channel)
+        == ((old self).holds(cell, channel)
+          or (@air.has((cell, channel)) and not @not_kept.has((cell, channel))))
+    }
+
+    invariant @drops_have_cause()
+
+    @keep(pair.0, pair.1)
+  }
 }
 
 // Why a cell is asked for a channel that it has.
@@ -224,6 +306,27 @@ pub fn Plan.allowance_left(self) -> Int { @allowance - @moved.size }
 
 // Takes a channel away from a cell, unless it's pinned there.
 pub fn Plan.release(edit self, cell: Cell, channel: Channel, reason: Release) {
+  // The reason has to be true: the cell has another channel to move to and the move fits the
+  // allowance, or else it's close to a dark cell.
+  proved require if reason == :moved {
+    Int(@move_counts(cell, channel)) <= @allowance_left() and any to: Channel { @is_free(cell, to) }
+  }
+
+  proved require if reason == :given_up {
+    any dark: Cell {
+      @channels(dark).size == 0 and @unmet(dark) > 0 and steps(dark, cell) < @scenario.reuse
+    }
+  }
+
+  spec is_lost = (old self).holds(cell, channel) and not (old @pinned).has((cell, channel))
+  claim every pair: (Cell, Channel) {
+    is_this = is_lost and pair == (cell, channel) and @air.has(pair)
+    @released.get(pair) == (if is_this { some(reason) } else { (old @released).get(pair) })
+      and @moved.has(pair) == ((old @moved).has(pair) or (is_this and reason == :moved))
+  }
+
+  claim @moved.size
+    == old @moved.size + Int(is_lost and reason == :moved and (old self).move_counts(cell, channel))
   claim every other: Cell, any_channel: Channel {
     if other == cell and any_channel == channel and not @pinned.has((cell, channel)) {
       not @holds(other, any_channel)
@@ -243,6 +346,10 @@ pub fn Plan.release(edit self, cell: Cell, channel: Channel, reason: Release) {
   prove had.count(other => other != channel) == had.size - 1
   @held[cell].retain(other => other != channel)
   prove @held[cell].size == had.size - 1
+  prove every _, channels in @held {
+    every kept in channels { channels.count(other => other == kept) == 1 }
+  }
+
   @users[channel].remove(cell)
   if @air.has((cell, channel)) {
     @released[(cell, channel)] = reason
@@ -321,7 +428,7 @@ fn Plan.pin(edit self, pin: Pin) {
 // Starts a plan that has just the pinned channels. It fails just if they break a rule.
 pub fn Plan.new(scenario: Scenario) -> Plan {
   claim succeeds == pins_keep_rules(scenario)
-  claim if succeeds { identical(result.scenario, scenario) }
+  claim if succeeds { identical(result.scenario, scenario) and result.has_no_air() }
   claim if succeeds {
     every pin in scenario.pins { result.pinned.has((pin.cell, pin.channel)) }
   }

@@ -29,10 +29,21 @@ spec fn is_ready(solution: Solution, scenario: Scenario) -> Bool {
     }
 }
 
+// The plan knows just what was on the air, and the allowance that was given.
+spec fn starts_from(plan: Plan, air: Air?) -> Bool {
+  if air is some(given) {
+    plan.allowance == given.allowance and every cell: Cell, channel: Channel {
+      plan.air.has((cell, channel)) == given.channels.has((cell, channel))
+    }
+  }
+}
+
 fn solve_with(scenario: Scenario, air: Air?, lattice: Lattice) -> Solution {
   claim succeeds == pins_keep_rules(scenario)
   claim if succeeds {
-    is_plan_for(result.plan, scenario) and is_ready(result, scenario)
+    is_plan_for(result.plan, scenario)
+      and is_ready(result, scenario)
+      and starts_from(result.plan, air)
   }
 
   var plan = Plan(scenario), pattern = Pattern(lattice, scenario)
@@ -48,7 +59,9 @@ fn solve_with(scenario: Scenario, air: Air?, lattice: Lattice) -> Solution {
 fn best_patched(scenario: Scenario, air: Air?) -> Solution {
   claim succeeds == pins_keep_rules(scenario)
   claim if succeeds {
-    is_plan_for(result.plan, scenario) and is_ready(result, scenario)
+    is_plan_for(result.plan, scenario)
+      and is_ready(result, scenario)
+      and starts_from(result.plan, air)
   }
 
   lattices: List<Lattice> = if scenario.lattice is some(given) {
@@ -76,7 +89,9 @@ fn best_patched(scenario: Scenario, air: Air?) -> Solution {
 pub fn solve(scenario: Scenario, air: Air? = none) -> Solution {
   claim succeeds == pins_keep_rules(scenario)
   claim if succeeds {
-    is_plan_for(result.plan, scenario) and is_ready(result, scenario)
+    is_plan_for(result.plan, scenario)
+      and is_ready(result, scenario)
+      and starts_from(result.plan, air)
   }
 
   claim if succeeds {
