@@ -80,6 +80,7 @@ spec fn all_have(plan: Plan, queue: [Waiting], count: Int) -> Bool {
 fn fill(edit plan: Plan, cells: [Cell]) {
   claim nobody_loses(old plan, plan)
   claim every cell in cells { plan.is_filled(cell) }
+  claim if (old plan).is_all_filled() { identical(plan, old plan) }
 
   var queue = cells.filter(cell => plan.unmet(cell) > 0).map(cell => Waiting { cell })
   var level = 1
@@ -220,10 +221,18 @@ fn move_aside(edit plan: Plan, moves: [Move], from: Channel) {
   }
 }
 
+// No channel is free for a short cell, and no move is allowed.
+pub spec fn is_frozen(plan: Plan) -> Bool {
+  plan.is_all_filled() and plan.allowance_left() == 0 and every cell: Cell, channel: Channel {
+    if plan.holds(cell, channel) { plan.move_counts(cell, channel) }
+  }
+}
+
 // Wins channels for a cell by moving its neighbors to others, and says whether it won any.
 fn make_room(edit plan: Plan, cell: Cell, edit searches: Searches) -> Bool {
   claim nobody_loses(old plan, plan)
   claim if result { plan.unmet(cell) < (old plan).unmet(cell) } else { identical(plan, old plan) }
+  claim if is_frozen(old plan) { not result }
 
   var has_won = false, next = 1
   while plan.unmet(cell) > 0 {
@@ -234,6 +243,9 @@ fn make_room(edit plan: Plan, cell: Cell, edit searches: Searches) -> Bool {
     next = channel + 1
     moves = moves_to_clear(plan, cell, channel, edit searches) else continue
 
+    prove if moves.size > 0 { can_move(plan, moves[0], channel) }
+    prove if moves.size == 0 { plan.is_free(cell, channel) and not plan.is_filled(cell) }
+    prove not is_frozen(plan)
     move_aside(edit plan, moves, channel)
     prove plan.is_free(cell, channel)
     if not plan.assign(cell, channel) { panic("a cleared channel was refused") }
@@ -270,6 +282,8 @@ fn patch_once(edit plan: Plan, cells: [Cell]) -> List<Cell> {
   claim if result.is_empty() {
     every cell in cells { plan.is_filled(cell) }
   }
+
+  claim if is_frozen(old plan) { result.is_empty() and identical(plan, old plan) }
 
   fill(edit plan, cells)
   spec filled = plan
@@ -326,6 +340,7 @@ pub fn patch_after(edit plan: Plan, cells: [Cell], take winners: List<Cell>) {
 pub fn patch(edit plan: Plan, cells: [Cell]) {
   claim nobody_loses(old plan, plan)
   claim every cell in cells { plan.is_filled(cell) }
+  claim if is_frozen(old plan) { identical(plan, old plan) }
   claim never panics
   claim terminates
 

@@ -76,6 +76,9 @@ pub fn fit(lattice: Lattice, air: [(Cell, Channel)]) -> Int {
 // Gives each group the channels that it has kept on the air, the most used first and at most
 // `layer_count` of them. Returns every channel that was kept, since no other group can be dealt it.
 fn Pattern.continue_air(edit self, edit plan: Plan, layer_count: Int) -> Set<Channel> {
+  claim every cell: Cell { @has(cell) == (old self).has(cell) }
+  claim if (old plan).is_all_filled() { identical(plan, old plan) }
+
   kept = plan.air.keys().filter(pair => not plan.not_kept.has(pair))
   homes = homes_of(@lattice, kept)
   for channel in homes.keys().sorted_by(channel => (-homes[channel].count, channel)) {
@@ -213,6 +216,7 @@ fn best_channels(plan: Plan, tally: Tally, count: Int) -> List<Channel> {
 // group is only dealt what it doesn't already have on the air.
 pub fn Pattern.lay(edit self, edit plan: Plan) {
   claim every cell: Cell { @has(cell) == (old self).has(cell) }
+  claim if (old plan).is_all_filled() { identical(plan, old plan) }
 
   needy = @cells().filter(cell => plan.scenario.needs[cell].demand > 0)
   tally = Tally(plan.scenario, needy)

@@ -168,6 +168,31 @@ pub spec fn Plan.is_filled(self, cell: Cell) -> Bool {
   @unmet(cell) == 0 or every channel: Channel { not @is_free(cell, channel) }
 }
 
+pub spec fn Plan.is_all_filled(self) -> Bool {
+  every cell: Cell { @is_filled(cell) }
+}
+
+pub spec fn Plan.is_within(self, other: Plan) -> Bool {
+  every cell: Cell, channel: Channel {
+    if @holds(cell, channel) { other.holds(cell, channel) }
+  }
+}
+
+pub spec fn Plan.has_same_channels(self, other: Plan) -> Bool {
+  every cell: Cell, channel: Channel { @holds(cell, channel) == other.holds(cell, channel) }
+}
+
+// A cell that has only some of its channels has fewer.
+pub proof fn part_is_smaller(part: Plan, whole: Plan, cell: Cell) {
+  require part.is_within(whole)
+  claim part.channels(cell).size <= whole.channels(cell).size
+  claim if part.channels(cell).size == whole.channels(cell).size {
+    every channel: Channel { part.holds(cell, channel) == whole.holds(cell, channel) }
+  }
+
+  pigeonhole(part.channels(cell), channel => channel, whole.channels(cell))
+}
+
 // The reason is worded for a pin, and the label for a channel on the air.
 pub table Refusal | label: Str        | reason: Str {
   off_the_map     | "off the map"     | "that cell isn't on the map"
@@ -192,6 +217,7 @@ pub fn Plan.refusal(self, cell: Cell, channel: Channel) -> Refusal? {
 // Gives a cell a channel, or returns false if that would break a rule.
 pub fn Plan.assign(edit self, cell: Cell, channel: Channel) -> ignorable Bool {
   claim result == ((old self).refusal(cell, channel) is none)
+  claim result or identical(self, old self)
   claim every other: Cell, any_channel: Channel {
     @holds(other, any_channel)
       == ((old self).holds(other, any_channel)

@@ -4,9 +4,9 @@ import ./channels { Channel }
 import ./dark { can_be_served, serve_dark_cells }
 import ./hex { Cell }
 import ./lattice { Lattice, candidates }
-import ./patch { patch }
+import ./patch { is_frozen, patch }
 import ./pattern { Pattern, fit }
-import ./plan { Plan, pins_keep_rules }
+import ./plan { Plan, part_is_smaller, pins_keep_rules }
 import ./scenario { Air, Scenario }
 
 pub data Solution { pattern: Pattern, plan: Plan, is_replan: Bool }
@@ -23,10 +23,14 @@ spec fn is_plan_for(plan: Plan, scenario: Scenario) -> Bool {
 // scenario's pins.
 spec fn is_ready(solution: Solution, scenario: Scenario) -> Bool {
   (every cell, _ in scenario.needs { solution.pattern.has(cell) })
-    and every cell: Cell, channel: Channel {
-      solution.plan.pinned.has((cell, channel))
-        == any pin in scenario.pins { pin.cell == cell and pin.channel == channel }
-    }
+    and has_pins_of(solution.plan, scenario)
+}
+
+spec fn has_pins_of(plan: Plan, scenario: Scenario) -> Bool {
+  every cell: Cell, channel: Channel {
+    plan.pinned.has((cell, channel))
+      == any pin in scenario.pins { pin.cell == cell and pin.channel == channel }
+  }
 }
 
 // The plan knows just what was on the air, and the allowance that was given.
@@ -38,6 +42,60 @@ spec fn starts_from(plan: Plan, air: Air?) -> Bool {
   }
 }
 
+// The air is an earlier plan for the same scenario, with no allowance. Of that plan, this asks only
+// what `solve` claims of its own.
+spec fn is_saved_from(air: Air?, earlier: Plan, scenario: Scenario) -> Bool {
+  air is some(given)
+    and given.allowance == 0
+    and (every cell: Cell, channel: Channel {
+      given.channels.has((cell, channel)) == earlier.holds(cell, channel)
+    })
+    and is_plan_for(earlier, scenario)
+    and has_pins_of(earlier, scenario)
+    and every cell: Cell { not can_be_served(earlier, cell) }
+}
+
+spec fn repeats_a_saved_plan(plan: Plan, scenario: Scenario, air: Air?) -> Bool {
+  every earlier: Plan {
+    if is_saved_from(air, earlier, scenario) { plan.has_same_channels(earlier) }
+  }
+}
+
+proof fn a_valid_air_is_all_kept(kept: Plan, earlier: Plan) {
+  require identical(kept.scenario, earlier.scenario), kept.is_within(earlier)
+  require kept.drops_have_cause()
+  require every cell: Cell, channel: Channel {
+    if earlier.holds(cell, channel) {
+      kept.holds(cell, channel) or kept.not_kept.has((cell, channel))
+    }
+  }
+
+  claim kept.has_same_channels(earlier)
+
+  prove every cell: Cell, channel: Channel {
+    if earlier.holds(cell, channel) { kept.holds(cell, channel) }
+  } by {
+    part_is_smaller(kept, earlier, cell)
+  }
+}
+
+proof fn the_same_channels_leave_the_same_work(plan: Plan, earlier: Plan) {
+  require identical(plan.scenario, earlier.scenario), plan.has_same_channels(earlier)
+  require every pair: (Cell, Channel) { plan.pinned.has(pair) == earlier.pinned.has(pair) }
+  claim every cell: Cell {
+    if earlier.is_filled(cell) { plan.is_filled(cell) }
+  }
+
+  claim every cell: Cell {
+    if can_be_served(plan, cell) { can_be_served(earlier, cell) }
+  }
+
+  prove every cell: Cell { plan.channels(cell).size == earlier.channels(cell).size } by {
+    part_is_smaller(plan, earlier, cell)
+    part_is_smaller(earlier, plan, cell)
+  }
+}
+
 fn solve_with(scenario: Scenario, air: Air?, lattice: Lattice) -> Solution {
   claim succeeds == pins_keep_rules(scenario)
   claim if succeeds {
@@ -46,8 +104,19 @@ fn solve_with(scenario: Scenario, air: Air?, lattice: Lattice) -> Solution {
       and starts_from(result.plan, air)
   }
 
+  claim if succeeds { repeats_a_saved_plan(result.plan, scenario, air) }
+
   var plan = Plan(scenario), pattern = Pattern(lattice, scenario)
   if air is some(given) { plan.keep_all(given) }
+  prove every earlier: Plan {
+    if is_saved_from(air, earlier, scenario) { plan.has_same_channels(earlier) and is_frozen(plan) }
+  } by {
+    if is_saved_from(air, earlier, scenario) {
+      a_valid_air_is_all_kept(plan, earlier)
+      the_same_channels_leave_the_same_work(plan, earlier)
+    }
+  }
+
   pattern.lay(edit plan)
 
   // The cells of a group don't get in each other's way, so in this order patches pack tightly too.
@@ -63,6 +132,8 @@ fn best_patched(scenario: Scenario, air: Air?) -> Solution {
       and is_ready(result, scenario)
       and starts_from(result.plan, air)
   }
+
+  claim if succeeds { repeats_a_saved_plan(result.plan, scenario, air) }
 
   lattices: List<Lattice> = if scenario.lattice is some(given) {
     [given]
@@ -94,12 +165,24 @@ pub fn solve(scenario: Scenario, air: Air? = none) -> Solution {
       and starts_from(result.plan, air)
   }
 
+  claim if succeeds { repeats_a_saved_plan(result.plan, scenario, air) }
+
   claim if succeeds {
     every cell: Cell { not can_be_served(result.plan, cell) }
   }
 
   // Serving dark cells may leave more unmet, which mustn't sway the choice of lattice.
   var solution = best_patched(scenario, air)
+  prove every earlier: Plan {
+    if is_saved_from(air, earlier, scenario) {
+      every cell: Cell { not can_be_served(solution.plan, cell) }
+    }
+  } by {
+    if is_saved_from(air, earlier, scenario) {
+      the_same_channels_leave_the_same_work(solution.plan, earlier)
+    }
+  }
+
   serve_dark_cells(edit solution.plan, solution.pattern.cells())
   solution
 }
