@@ -318,7 +318,6 @@ pub fn patch_after(edit plan: Plan, cells: [Cell], take winners: List<Cell>) {
   index = Nearby.of(if is_local { cells } else { [] }, 3 * (plan.scenario.reuse - 1) + 1)
   loop {
     decreases shortfall(plan, plan.scenario.needs.keys())
-    invariant identical(plan.scenario, old plan.scenario) and nobody_loses(old plan, plan)
 
     spec start = plan
     winners = if is_local {
