@@ -30,6 +30,13 @@ demand 1 at 6,0 radius 815'
 # Exactly 2,000,000 cells are allowed, however many lines cover them.
 echo "$largest
 demand 1 at 0,0 to 1999,999
-forbid 12 at 0,0 radius 1000000000" | "$PROGRAM" --list > out
+forbid 12 at 0,0 radius 1000000000" | "$PROGRAM" --list --save air > out
 [ "$(head -n 2 out)" = '2,000,000 cells, 12 channels, reuse distance 3
 Demand 2,000,000 = 2,000,000 assigned + 0 unmet' ] || { head -n 2 out; exit 1; }
+
+# The largest plan is re-planned in place. With every channel of one cell banned, just it changes.
+echo "$largest
+demand 1 at 0,0 to 1999,999
+forbid 1-12 at 1000,500" | "$PROGRAM" --list --from air --save air > out
+[ "$(sed -n 4p out)" = 'Changes: 1 dropped, 0 added, in 1 cell' ] || { head -n 9 out; exit 1; }
+[ "$(wc -l < air)" -eq 1999999 ]
