@@ -31,7 +31,7 @@ data Options {
 
 type Width = Int where it >= 1
 
-Options is cli.Cli { file as "FILE" }
+Options is cli.Cli { file as "FILE", from as "--from FILE", save as "--save FILE" }
 
 fn complain(exit_code: u8, message: Str) -> u8 {
   io.report(exit_code, "hexplan: {system.unquoted_line(message)}")
