@@ -4,6 +4,9 @@
 1. If an on-air channel is moved and later comes back to its cell, is its part of `--retune N` given
    back? For now it isn't, since the ticket says that at most N may leave "in all". So Changes may
    list fewer than N as `moved` while a cell that one more move would help stays short.
+2. Should a re-plan warn when planning afresh would do far better? After the reuse distance is raised,
+   what's kept can leave a third of the demand unmet, and take over 10 times as long, where a fresh plan
+   meets it all. For now it keeps what the ticket says to keep, and doesn't warn.
 
 ## Rules that must always hold
 1. Two cells closer than the reuse distance never share a channel, measured in exact hexagonal steps.
@@ -71,5 +74,8 @@
 - With one demand everywhere, no pins or bans, and enough channels for every group, enlarging the map
   of a plan made afresh leaves nothing unmet. A saved plan doesn't name its lattice, so if the scenario
   had a `lattice` line, it needs to keep it.
+- In a re-plan, the groups are those of the scenario's `lattice`, or else of the one that fits the air
+  best. Others are tried only if demand is unmet and they fit it perfectly, or if more is unmet than
+  there were channels on the air.
 - A pin that wasn't on the air is listed as `added`, and keeps its `*`.
 - The plan stays saved if printing it then fails.

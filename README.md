@@ -2,7 +2,8 @@
 
 Assigns radio channels to hexagonal cells, so that cells that share a channel stay far enough apart.
 It lays a repeating pattern from two lattice vectors, and then patches in more channels where demand
-is higher. It prints the map, the closest reuse of each channel and any demand left unmet.
+is higher. It prints the map, the closest reuse of each channel and any demand left unmet. It can
+also save a plan, and later change only what must change.
 
     stet release -o out/hexplan
     out/hexplan examples/city.txt
@@ -10,8 +11,8 @@ is higher. It prints the map, the closest reuse of each channel and any demand l
     out/hexplan --width 40 examples/city.txt    # cut the drawing into strips this wide (100 by default)
 
 It exits with 0 if it printed a plan, even one that leaves demand unmet. It exits with 1 for a mistake
-in the scenario, 2 for a wrong option or a file that it can't read, and 3 if output was lost. A closed
-pipe, as with `| head`, ends it quietly with 141.
+in the scenario or the plan on the air, 2 for a wrong option or a file that it can't read or write, 3 if
+output was lost, and 102 if memory ran out. A closed pipe, as with `| head`, ends it quietly with 141.
 
 ## An example
 
@@ -108,6 +109,72 @@ with the channels. Serving dark cells all over the map about doubles it. If bans
 each dark cell can only be served after the one before, the time grows with the square of that chain:
 12,000 cells in such a row take 15 s.
 
+## Saving and re-planning
+
+Save the example's plan, ban a channel that's in use, and plan again from what's on the air:
+
+    cp examples/coast.txt coast.txt
+    out/hexplan coast.txt --save air.txt
+    echo 'forbid 1 at 1,2' >> coast.txt
+    out/hexplan coast.txt --list --from air.txt --save air.txt
+
+The first run saves a line for each cell that has channels:
+
+```
+0,0 3
+0,1 1
+0,2 2
+1,0 2
+1,1 3 4
+1,2 1
+```
+
+The second prints Changes in place of the Pattern, and a `+` marks an unpinned channel that's new to its
+cell. The ban left 1,2 dark, so the port gave up a channel for it. The output begins:
+
+```
+6 cells, 4 channels, reuse distance 2
+Demand 8 = 6 assigned + 2 unmet
+
+Changes: 2 dropped, 1 added, in 2 cells
+cell  channel  change
+1,1         3  given up
+1,2         1  forbidden
+1,2         3  added
+
+Map (* pinned, + new)
+cell  demand  assigned  unmet  channels
+0,0        1         1      0  3
+0,1        1         1      0  1
+0,2        1         1      0  2*
+1,0        1         1      0  2
+1,1        3         1      2  4
+1,2        1         1      0  3+
+```
+
+`--save` writes the plan before it's printed, and replaces the file whole or not at all. In a `--from`
+file, comments, blank lines, cells and channel numbers are as in a scenario. Order and repeats don't
+matter, and a cell may list no channels. With `--from`, it plans like this:
+
+1. The pins go in first.
+2. On-air channels are kept, cell by cell in `--list` order, lowest first. One is dropped for the first
+   of these reasons that applies: `off the map`, `no such channel`, `forbidden`, `too close` (to a cell
+   that has it by then), `over demand` (the cell is full by then).
+3. Short cells take free channels, first those that their group has on the air, in the lattice that fits
+   the air best. So new cells continue the pattern.
+4. Neighbors move aside whenever that wins a channel and fits the allowance. In all, at most N on-air
+   channels leave their cells this way, with the reason `moved`. `--retune N` sets N, from 0, the
+   default, to 1,000,000,000. Moving other channels costs nothing.
+5. Dark cells are served, whatever N is. What they take has the reason `given up`. Moves after that
+   still count toward N.
+
+A channel that leaves a cell and comes back isn't listed, and one that leaves twice shows its last reason.
+
+Re-planning takes about as long as planning afresh: 13 s and 1.6 GB against 12 s and 1.5 GB, to plan and
+save 2,000,000 cells. But what's kept can itself cause a shortage that a fresh plan wouldn't have, and
+then it takes as long as a shortage does. Raising the reuse distance from 3 to 4 on 90,000 cells took
+5 s and left a fifth to a third of the demand unmet, where planning afresh took 0.4 s and met it all.
+
 ## What's proved, and what's tested
 
 The proofs begin once each line's words have been read as numbers, cells and areas, and end before
@@ -126,7 +193,7 @@ Proved, of the scenario:
   exist or no cell of the map, or the spacing that's found for its lattice is too small. Finding
   that spacing is only tested.
 
-Proved, of the plan for any scenario:
+Proved, of the plan for any scenario, whatever was on the air:
 
 - Planning refuses a scenario just if its pins break a rule: one is off the map, doesn't exist, is
   forbidden or is too close to another, or a cell has more than its demand.
@@ -147,8 +214,28 @@ Proved, of the plan for any scenario:
 - The closest reuse that's found for a channel is two cells that have it, and no two are closer.
   None is found only if the channel isn't reused.
 
+Proved, of re-planning:
+
+- An on-air channel that's gone from its cell has one of the seven reasons, and at most N are listed as
+  `moved`.
+- When its turn comes in step 2, a channel is dropped just if one of the five reasons applies, and the
+  first is recorded. The order of the turns is only tested.
+- A channel is `moved` only from a cell that has another free one, and it's `given up` only by a cell
+  that's closer than the reuse distance to a dark one.
+- The list of changes has each difference between the air and the final plan, once, and nothing else. A
+  loss shows the last reason that was recorded for it.
+- Without `--retune`, if the air is just the channels of a plan that was made for the same scenario, the
+  new plan has just those channels too. That a saved file reads back as that plan is only tested.
+
 Only tested:
 
+- Reading the air, saving the plan, and printing the changes and the marks. test/check_output.py edits
+  each of its scenarios, damages the saved plan, and checks the re-plan against the steps above. That the
+  file is replaced whole or left untouched is tested with simulated kills, power cuts and disk failures.
+- That no move is left that would win a channel, among those that cost nothing or with an ample allowance.
+  With a tight one, only a few examples are tested.
+- That new cells continue the pattern, and enlarging an even map with enough channels leaves nothing unmet.
+- The exit codes, including 102.
 - Reading each line and acting on it, and printing and drawing the plan. test/check_output.py draws
   240 scenarios with every kind of line, and checks the output against the rules, with none of the
   program's code. That includes the pattern, the marks and the unused channels. It also checks that
@@ -159,9 +246,9 @@ Only tested:
   none while another has two, one of which it could use. Channels with high numbers are dealt too.
 - That serving dark cells leaves the lattice and the pattern as they were.
 - Speed. test/check_speed.py checks that many bans, uneven demand or many dark cells cost little extra
-  time. test/check_size.sh plans a map of exactly 2,000,000 cells, and has one more refused. Vast areas
-  are tested too. That refusing one takes no more time or memory than reading the largest map was
-  measured by hand.
+  time, and times re-plans too. test/check_size.sh plans and re-plans a map of exactly 2,000,000 cells,
+  and has one more refused. Vast areas are tested too. That refusing one takes no more time or memory
+  than reading the largest map was measured by hand.
 - That the lattices keep the reuse distance, and that the first has the fewest groups possible. A
   mistake there could make a worse plan, but not one that breaks a rule above.
 - That the steps other than patching and serving dark cells end, and don't panic.
