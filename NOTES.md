@@ -1,12 +1,10 @@
 # Notes
 
 ## Open questions
-1. If an on-air channel is moved and later comes back to its cell, is its part of `--retune N` given
-   back? For now it isn't, since the ticket says that at most N may leave "in all". So Changes may
-   list fewer than N as `moved` while a cell that one more move would help stays short.
-2. Should a re-plan warn when planning afresh would do far better? After the reuse distance is raised,
-   what's kept can leave a third of the demand unmet, and take over 10 times as long, where a fresh plan
-   meets it all. For now it keeps what the ticket says to keep, and doesn't warn.
+1. May a held cell give up an on-air channel to a dark neighbor? The ticket says that a held cell keeps
+   its on-air channels, but rule 7 lets only a pin, or a cell's last channel, keep a neighbor dark. For
+   now rule 7 wins, as a last resort: if the dark cell can take nothing else, the held cell's channel is
+   listed as `given up`. A `pin` prevents that. If a hold should too, rule 7 has to change.
 
 ## Rules that must always hold
 1. Two cells closer than the reuse distance never share a channel, measured in exact hexagonal steps.
@@ -27,6 +25,8 @@
 12. Without `--retune`, re-planning an unchanged scenario from its saved plan changes nothing.
 13. The `--save` file is replaced whole or left untouched. After a mistake, or a file that can't be
     read or written, no plan is printed or saved.
+14. No held cell ever has a channel listed as `moved`.
+15. Without `--from`, valid `hold` lines change nothing that's printed or saved.
 
 ## Other rules
 - The command finds the two lattice vectors, unless the scenario gives its own.
@@ -39,7 +39,7 @@
 - No number in a scenario may be beyond 1,000,000,000, which keeps the arithmetic exact.
 - The first `demand` line that would bring the map above 2,000,000 cells is refused by its number. A
   cell counts once, even if its demand is 0. Refusing an area of any size takes no more time or memory
-  than reading the largest map. A `forbid` adds no cells, so this doesn't limit its area.
+  than reading the largest map. A `forbid` or a `hold` adds no cells, so this doesn't limit its area.
 - An area that reaches a coordinate beyond 1,000,000,000 is refused for that, and not for its size.
 - The command exits with 102 if memory runs out, unless the system kills it first.
 - A line ends with LF or CR LF. Any other line break within a line, such as a CR by itself or
@@ -55,9 +55,11 @@
   with more channels than that, a group may miss one that suits it, unless it's patched in or taken.
 - Patching may move a cell off its pattern's channel, but never leaves it with fewer channels.
 - Dark cells are served once the plan is chosen and patched, even if more demand is then unmet. Each
-  takes one channel: the one that the fewest cells must give up, and the lowest among equals.
+  takes one channel: the one that the fewest held cells must give up from the air, then the one that
+  the fewest cells must give up, and the lowest among equals.
 - Dark cells take their turns a group at a time, from 0,0 outward. When all have had a turn, what they
-  freed is patched in, and those that are still dark try again.
+  freed is patched in, and those that are still dark try again. Held cells' on-air channels are left
+  alone until a whole round serves nobody. Then they may be taken, for one round.
 - Serving dark cells doesn't change the lattice or the Pattern table. Without `--from`, a taken channel
   has a `+` unless it was dealt to that cell's group.
 - If several pairs tie for a channel's closest reuse, one is printed.
@@ -68,7 +70,13 @@
 - A plan on the air lists single channels, and no ranges. A line that isn't UTF-8 is a bad line. An
   empty file is a plan with nothing on the air.
 - A channel counts as on the air only in the cell that had it. It counts once toward `--retune`,
-  however often it's moved from there, and counts even if it comes back.
+  however often it's moved from there, and counts even if it comes back. So Changes may list fewer
+  than N as `moved` while a cell that one more move would help stays short.
+- A re-plan doesn't warn when planning afresh would do better.
+- Held cells have their turns in step 2 before the others, but after the pins. So a held cell drops a
+  channel that's pinned too close to it.
+- If a held cell loses an on-air channel and gets it back, that channel can't be moved either.
+- A `hold` is refused if it covers no cell of the map. A cell whose demand is 0 is on the map.
 - A short cell wins the lowest channel whose moves all fit the allowance, even if a higher one would
   cost less. If they don't all fit, nobody moves.
 - With one demand everywhere, no pins or bans, and enough channels for every group, enlarging the map
