@@ -7,8 +7,8 @@ import ./scenario { Air, Mistake, Pin, Scenario }
 
 pub type Plan {
   pub readonly scenario: Scenario,
-  held: Map<Cell, List<Channel>> = Map(),
-  users: Map<Channel, Nearby> = Map(),  // This is `held` again, by channel.
+  assigned: Map<Cell, List<Channel>> = Map(),
+  users: Map<Channel, Nearby> = Map(),  // This is `assigned` again, by channel.
   pub readonly pinned: Set<(Cell, Channel)> = Set(),
 
   // What was on the air, and what became of it. A plan that's made afresh has none of this.
@@ -38,10 +38,10 @@ pub type Plan {
   }
 
   // No cell has more than its demand, or has a channel twice.
-  claim every cell, channels in @held {
+  claim every cell, channels in @assigned {
     @scenario.needs.get(cell) is some(need) and channels.size <= need.demand
   }
-  claim every _, channels in @held {
+  claim every _, channels in @assigned {
     every channel in channels { channels.count(other => other == channel) == 1 }
   }
 
@@ -66,7 +66,7 @@ pub type Plan {
   }
 
 pub fn Plan.holds(self, cell: Cell, channel: Channel) -> Bool {
-  @held.get(cell) is some(channels) and channels.has(channel)
+  @assigned.get(cell) is some(channels) and channels.has(channel)
 }
 
 // This is `holds`, in a time that doesn't grow with the number of channels in the cell.
@@ -80,7 +80,7 @@ pub fn Plan.is_user(self, cell: Cell, channel: Channel) -> Bool {
 pub fn Plan.channels(self, cell: Cell) -> [Channel] {
   claim every channel: Channel { result.has(channel) == @holds(cell, channel) }
 
-  if @held.get(cell) is some(channels) { channels[..] } else { [] }
+  if @assigned.get(cell) is some(channels) { channels[..] } else { [] }
 }
 
 pub fn Plan.users_of(self, channel: Channel) -> List<Cell> {
@@ -229,7 +229,7 @@ pub fn Plan.assign(edit self, cell: Cell, channel: Channel) -> ignorable Bool {
   }
 
   if @refusal(cell, channel) is not none { return false }
-  @held.get_or_insert(cell, []).push(channel)
+  @assigned.get_or_insert(cell, []).push(channel)
   @users.get_or_insert(channel, Nearby(@scenario.reuse)).add(cell)
   true
 }
@@ -367,12 +367,12 @@ pub fn Plan.release(edit self, cell: Cell, channel: Channel, reason: Release) {
   }
 
   if @pinned.has((cell, channel)) or not @holds(cell, channel) { return }
-  spec had = @held[cell]
+  spec had = @assigned[cell]
   prove had.count(other => other == channel) == 1
   prove had.count(other => other != channel) == had.size - 1
-  @held[cell].retain(other => other != channel)
-  prove @held[cell].size == had.size - 1
-  prove every _, channels in @held {
+  @assigned[cell].retain(other => other != channel)
+  prove @assigned[cell].size == had.size - 1
+  prove every _, channels in @assigned {
     every kept in channels { channels.count(other => other == kept) == 1 }
   }
 
