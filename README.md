@@ -79,6 +79,7 @@ to R leads down. A `#` starts a comment.
 | `demand 2 at AREA` | These cells are on the map, and need 2 channels each. A later line replaces an earlier demand. At least one is required. |
 | `forbid 2 5-7 at AREA` | These cells can't use channels 2, 5, 6 or 7. |
 | `pin 4 9 at 0,0` | This cell keeps channels 4 and 9, which count toward its demand. |
+| `hold AREA` | With `--from`, these cells aren't retuned to suit their neighbors. Without it, the line is only checked. |
 | `lattice 2,1 -1,3` | The pattern repeats along these vectors. Without this line, the command finds them. |
 
 An AREA is one cell (`0,0`), all cells within some steps of one (`0,0 radius 4`), or all whose Q and
@@ -86,7 +87,7 @@ R lie between two corners' (`0,0 to 5,2`).
 
 A map has at most 2,000,000 cells, and the first `demand` line that would bring it above that is a
 mistake. A cell counts once, however many lines cover it, and counts even if its demand is 0. A
-`forbid` adds no cells, so its area may be of any size.
+`forbid` or a `hold` adds no cells, so its area may be of any size, but it has to cover a cell of the map.
 
 ## How it plans
 

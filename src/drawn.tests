@@ -45,6 +45,7 @@ pub type Statement =
   | demand(Few, Shape)
   | forbid(Several<Run>, Shape)
   | pin(Several<SmallChannel>, Spot)
+  | hold(Shape)
   | lattice(Spot, Spot)
 
 pub fn Statement.line(self) -> Text {
@@ -53,6 +54,7 @@ pub fn Statement.line(self) -> Text {
     :forbid(runs, shape) => "forbid {runs.map(run => run.word()).join(" ")} at {shape.words()}\n"
     :pin(channels, spot) =>
       "pin {channels.map(channel => "{channel}").join(" ")} at {spot.cell()}\n"
+    :hold(shape) => "hold {shape.words()}\n"
     :lattice(u, v) => "lattice {u.cell()} {v.cell()}\n"
   }
 }

@@ -19,6 +19,7 @@ import ./scenario { Air, Mistake }
 //   demand 2 at -1,0 to 1,2     a later line replaces an earlier demand
 //   forbid 2 5-7 at 3,0         this cell can't use these
 //   pin 4 at 0,0                this cell has to have this one
+//   hold 0,0 radius 2           with --from, don't retune these cells
 //   lattice 2,1 -1,3            repeat along these vectors (optional)
 data Options {
   file: cli.FileOrDash?,

@@ -664,3 +664,59 @@ test "--retune needs --from, and a number from 0 to 1,000,000,000" with scenario
     }
   })
 }
+
+test "without --from, a hold changes nothing" with scenarios {
+  input = "channels 4\nreuse 2\ndemand 1 at 0,0 to 1,1\nhold 0,0 radius 1000000000\n"
+  stdout = """
+    4 cells, 4 channels, reuse distance 2
+    Demand 4 = 4 assigned + 0 unmet
+
+    Pattern: repeats along 1,1 and -1,2 in 3 groups
+    group of  cells  channels
+    0,0           2  1
+    0,1           1  2
+    1,0           1  3
+
+    Map (* pinned, + patched in)
+    cell  demand  assigned  unmet  channels
+    0,0        1         1      0  1
+    0,1        1         1      0  2
+    1,0        1         1      0  3
+    1,1        1         1      0  1
+
+    Closest reuse
+    channel  cells  steps  between
+          1      2      2  0,0 and 1,1
+          2      1      -  not reused
+          3      1      -  not reused
+    Unused channels: 4
+
+    Unmet demand: none
+
+    """
+
+  with_tool(() => {
+    expect run_command("--list", input: input) == CommandResult { stdout }
+  })
+}
+
+test "a hold that's wrong is refused by its line number, with or without --from" with scenarios {
+  off_map = "channels 4\nreuse 2\nhold 0,0\nhold 5,5 radius 1\ndemand 1 at 0,0 to 1,1\n"
+  malformed = "channels 4\nreuse 2\ndemand 1 at 0,0 to 1,1\nhold 0,0\nhold 1 at 0,0\n"
+  cell = "a cell such as 2,-1, with neither number beyond 1000000000"
+  with_tool(() => {
+    scenarios.write_file("air.txt", "0,0 1\n")
+    for options in ["--list", "--list --from air.txt"] {
+      expect run_command(options, input: off_map)
+        == refused(1, "line 4: no cell there is on the map")
+      expect run_command(options, input: malformed)
+        == refused(1, "line 5: expected {cell}, but found '1'")
+    }
+  })
+}
+
+test "the help shows a hold line" with scenarios {
+  with_tool(() => {
+    expect run_command("--help").stdout.contains("hold 0,0 radius 2")
+  })
+}

@@ -83,15 +83,18 @@ fn Line.list_before_at<T: Plain>(edit self, what: Str, convert: fn(Str) -> T?) -
 
 type Ban { spans: List<Span>, area: Area, line_number: Int }
 
+type Hold { area: Area, line_number: Int }
+
 type GivenLattice { lattice: Lattice, line_number: Int }
 
-// What the lines so far have said. Bans and the lattice are checked once the rest is known.
+// What the lines so far have said. Bans, holds and the lattice are checked once the rest is known.
 type Draft {
   channel_count: Positive? = none,
   reuse: Positive? = none,
   needs: Map<Cell, Need> = Map(),
   bans: List<Ban> = [],
   pins: List<Pin> = [],
+  holds: List<Hold> = [],
   given: GivenLattice? = none,
 }
   claim every _, need in @needs { need.forbidden.spans.is_empty() }
@@ -157,8 +160,10 @@ fn Draft.add(edit self, edit line: Line) {
     channels = line.list_before_at("a channel", word => to_positive(word))
     cell = line.cell()
     for channel in channels { @pins.push(Pin { cell, channel, line_number: line.number }) }
+  } else if line.accept("hold") {
+    @holds.push(Hold { area: line.area(), line_number: line.number })
   } else {
-    fail line.expected("channels, reuse, lattice, demand, forbid or pin")
+    fail line.expected("channels, reuse, lattice, demand, forbid, pin or hold")
   }
 
   if not line.is_done() { fail line.expected("the end of the line") }
@@ -172,13 +177,39 @@ spec fn is_forbidden(needs: Map<Cell, Need>, cell: Cell, channel: Int) -> Bool {
   needs.get(cell) is some(need) and is_in(channel, need.forbidden.spans)
 }
 
+spec fn is_on_map(area: Area, needs: Map<Cell, Need>) -> Bool {
+  any cell: Cell { needs.has(cell) and area.has(cell) }
+}
+
+// Returns the map's cells in a line's area. It's a mistake if there are none.
+fn map_cells_in(area: Area, needs: Map<Cell, Need>, line_number: Int) -> List<Cell> {
+  claim succeeds == is_on_map(area, needs)
+  claim if succeeds {
+    every cell: Cell { result.has(cell) == (needs.has(cell) and area.has(cell)) }
+  }
+
+  // The area may be far larger than the map, so look through whichever has fewer cells.
+  cells = if area.cell_count() < needs.size {
+    area.cells().filter(cell => needs.has(cell))
+  } else {
+    needs.keys().filter(cell => area.has(cell))
+  }
+
+  prove every cell: Cell { cells.has(cell) == (needs.has(cell) and area.has(cell)) }
+  if cells.is_empty() {
+    fail Mistake { line_number, message: "no cell there is on the map" }
+  }
+
+  prove needs.has(cells[0]) and area.has(cells[0])
+  cells
+}
+
 spec fn Ban.covers(self, cell: Cell, channel: Int) -> Bool {
   @area.has(cell) and is_in(channel, @spans)
 }
 
 spec fn Ban.is_valid(self, channel_count: Int, needs: Map<Cell, Need>) -> Bool {
-  (every span in @spans { span.last <= channel_count })
-    and any cell: Cell { needs.has(cell) and @area.has(cell) }
+  (every span in @spans { span.last <= channel_count }) and is_on_map(@area, needs)
 }
 
 fn apply_ban(edit scenario: Scenario, ban: Ban) {
@@ -198,22 +229,7 @@ fn apply_ban(edit scenario: Scenario, ban: Ban) {
     fail Mistake { line_number, message }
   }
 
-  // The area may be far larger than the map, so look through whichever has fewer cells.
-  cells = if ban.area.cell_count() < scenario.needs.size {
-    ban.area.cells().filter(cell => scenario.needs.has(cell))
-  } else {
-    scenario.needs.keys().filter(cell => ban.area.has(cell))
-  }
-
-  prove every cell: Cell {
-    cells.has(cell) == (scenario.needs.has(cell) and ban.area.has(cell))
-  }
-
-  if cells.is_empty() {
-    fail Mistake { line_number, message: "no cell there is on the map" }
-  }
-
-  prove scenario.needs.has(cells[0]) and ban.area.has(cells[0])
+  cells = map_cells_in(ban.area, scenario.needs, line_number)
   for done, cell in cells {
     invariant have_same_demand(scenario.needs, old scenario.needs)
     invariant every other: Cell, channel: Int {
@@ -224,6 +240,22 @@ fn apply_ban(edit scenario: Scenario, ban: Ban) {
 
     scenario.needs[cell].forbidden.add_all(ban.spans)
   }
+}
+
+fn held_cells(holds: [Hold], needs: Map<Cell, Need>) -> Set<Cell> {
+  claim succeeds == every hold in holds { is_on_map(hold.area, needs) }
+  claim if succeeds {
+    every cell: Cell {
+      result.has(cell) == (needs.has(cell) and any hold in holds { hold.area.has(cell) })
+    }
+  }
+
+  var held = Set<Cell>()
+  for hold in holds {
+    held.extend(map_cells_in(hold.area, needs, hold.line_number))
+  }
+
+  held
 }
 
 fn apply_lattice(edit scenario: Scenario, given: GivenLattice) {
@@ -246,10 +278,11 @@ spec fn Draft.is_valid(self) -> Bool {
     and @reuse is some(reuse)
     and not @needs.is_empty()
     and (every ban in @bans { ban.is_valid(channel_count, @needs) })
+    and (every hold in @holds { is_on_map(hold.area, @needs) })
     and if @given is some(given) { given.lattice.spacing() >= reuse }
 }
 
-// Makes the scenario that the lines describe. Every ban applies, wherever its line came.
+// Makes the scenario that the lines describe. Every ban and hold applies, wherever its line came.
 fn Draft.finish(take self) -> Scenario {
   claim succeeds == (old self).is_valid()
   claim if succeeds {
@@ -267,7 +300,14 @@ fn Draft.finish(take self) -> Scenario {
     }
   }
 
-  Draft { channel_count, reuse, needs, bans, pins, given } = take self
+  claim if succeeds {
+    every cell: Cell {
+      result.held.has(cell)
+        == (result.needs.has(cell) and any hold in old @holds { hold.area.has(cell) })
+    }
+  }
+
+  Draft { channel_count, reuse, needs, bans, pins, holds, given } = take self
   var scenario = Scenario {
     channel_count: channel_count else fail missing("channels"),
     reuse: reuse else fail missing("reuse"),
@@ -277,6 +317,7 @@ fn Draft.finish(take self) -> Scenario {
 
   if scenario.needs.is_empty() { fail missing("demand") }
   for ban in bans { apply_ban(edit scenario, ban) }
+  scenario.held = held_cells(holds, scenario.needs)
 
   if given is some(lattice) { apply_lattice(edit scenario, lattice) }
   scenario

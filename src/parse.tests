@@ -12,6 +12,7 @@ test "reads every kind of line, in any order" {
   scenario = parse("""
     forbid 2 5-7 at 1,0 radius 1  # This comes before its cells.
     pin 4 9 at -1,0
+    hold 1,0 to 5,5
 
     demand 2 at 1,0 to -1,0
     demand 0 at +1,0
@@ -33,6 +34,7 @@ test "reads every kind of line, in any order" {
       Pin { cell: left, channel: 4, line_number: 2 },
       Pin { cell: left, channel: 9, line_number: 2 },
     ],
+    held: Set.of([Cell { q: 1, r: 0 }]),
   }
 }
 
@@ -62,7 +64,7 @@ test "a drawn scenario is read as it was meant" (drawn: List<Statement>) {
     // Lines that would be refused are left out.
     match statement {
       :demand(_, _) => {}
-      :forbid(_, shape) => if not map.any(cell => shape.covers(cell)) { continue }
+      :forbid(_, shape) | :hold(shape) => if not map.any(cell => shape.covers(cell)) { continue }
       :pin(pinned, spot) => for channel in pinned {
         pins.push(Pin { cell: spot.cell(), channel, line_number: line_number + 1 })
       }
@@ -85,6 +87,8 @@ test "a drawn scenario is read as it was meant" (drawn: List<Statement>) {
   scenario = parse(text)
   expect scenario.pins == pins and scenario.lattice == lattice
   expect scenario.needs.keys().sorted() == map
+  expect scenario.held.keys().sorted()
+    == map.filter(cell => drawn.any(line => line is :hold(shape) and shape.covers(cell)))
   for cell, need in scenario.needs {
     forbidden = Set.of(channels.filter(channel => need.forbidden.has(channel)))
     expect asked_of(cell, drawn) == (need.demand, forbidden)
@@ -100,6 +104,12 @@ test "a ban covers just the cells of its area, however large that is" {
     expect need.forbidden.has(4) == (distance <= radius)
     expect not need.forbidden.has(3) and not need.forbidden.has(5)
   }
+}
+
+test "a hold of any size adds no cells" {
+  area = each("0,0 radius 1000000000", "1000000000,-1000000000 to -1000000000,1000000000")
+  scenario = parse("hold {area}\n{start}hold 0,0")
+  expect scenario.needs == parse(start).needs and scenario.held == Set.of(scenario.needs.keys())
 }
 
 test "an area of any size is refused at once if it's too large for a map" {
@@ -138,7 +148,10 @@ test "says which line is missing" {
 test "says what's wrong with a line" {
   cell = "a cell such as 2,-1, with neither number beyond 1000000000"
   for (line, message) in [
-    ("cell 0,0", "expected channels, reuse, lattice, demand, forbid or pin, but found 'cell'"),
+    (
+      "cell 0,0",
+      "expected channels, reuse, lattice, demand, forbid, pin or hold, but found 'cell'",
+    ),
     ("channels 4", "there's already a 'channels' line"),
     ("reuse 3", "there's already a 'reuse' line"),
     ("lattice 3,0 -6,0", "these vectors lie on one line"),
@@ -157,6 +170,10 @@ test "says what's wrong with a line" {
     ("pin 0 at 0,0", "expected a channel, but found '0'"),
     ("pin 1 0,0", "expected 'at' or a channel, but found '0,0'"),
     ("pin 1 at 0,0 radius 1", "expected the end of the line, but found 'radius'"),
+    ("hold", "expected {cell}, but the line ends"),
+    ("hold 1 at 0,0", "expected {cell}, but found '1'"),
+    ("hold 0,0 1,0", "expected the end of the line, but found '1,0'"),
+    ("hold 5,5 radius 1", "no cell there is on the map"),
   ] {
     expect complaint(start + line) == "line 4: {message}"
   }

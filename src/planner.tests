@@ -2,7 +2,7 @@ import ./drawn { Few, SmallChannel, SmallReuse, Spot, Statement, distance }
 import ./hex { Cell }
 import ./changes { changes }
 import ./parse { parse, parse_air }
-import ./report { saved_text }
+import ./report { report, saved_text }
 
 type Small = Int where -4 <= it <= 4
 
@@ -212,4 +212,17 @@ test "with nothing on the air, the plan is the one that's made afresh" (
   scenario = scenario_of(channel_count, reuse, statements)
   expect saved_text(solve(scenario, Air { channels: Set() }).plan)
     == saved_text(solve(scenario).plan)
+}
+
+test "holds change nothing in a plan that's made afresh" (
+  channel_count: SmallChannel,
+  reuse: SmallReuse,
+  statements: List<Statement>,
+) {
+  set_time_limit(120s)
+  with_holds = solve(scenario_of(channel_count, reuse, statements))
+  without =
+    solve(scenario_of(channel_count, reuse, statements.filter(line => line is not :hold(_))))
+  expect report(with_holds, :list) == report(without, :list)
+  expect saved_text(with_holds.plan) == saved_text(without.plan)
 }

@@ -12,6 +12,7 @@ pub data Scenario {
   reuse: Positive,          // Cells that share a channel are at least this many steps apart.
   needs: Map<Cell, Need>,   // This has every cell on the map.
   pins: List<Pin> = [],
+  held: Set<Cell> = Set(),   // A re-plan doesn't move these cells' on-air channels.
   lattice: Lattice? = none,  // If this is none, the planner finds one.
 }
 
