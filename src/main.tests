@@ -720,3 +720,118 @@ test "the help shows a hold line" with scenarios {
     expect run_command("--help").stdout.contains("hold 0,0 radius 2")
   })
 }
+
+test "an ordinary cell drops a channel that's too close to a held one" with scenarios {
+  air = "0,0 1\n0,1 1\n"
+  input = """
+    channels 2
+    reuse 2
+    demand 1 at 0,0 to 0,1
+    hold 0,1
+    """
+  stdout = """
+    2 cells, 2 channels, reuse distance 2
+    Demand 2 = 2 assigned + 0 unmet
+
+    Changes: 1 dropped, 1 added, in 1 cell
+    cell  channel  change
+    0,0         1  too close
+    0,0         2  added
+
+    Map (* pinned, + new)
+    cell  demand  assigned  unmet  channels
+    0,0        1         1      0  2+
+    0,1        1         1      0  1
+
+    Closest reuse
+    channel  cells  steps  between
+          1      1      -  not reused
+          2      1      -  not reused
+
+    Unmet demand: none
+
+    """
+
+  expect_replan("", air, input, stdout)
+}
+
+test "a held cell still drops what's forbidden or over its demand" with scenarios {
+  air = "0,0 1 2\n0,1 3 4\n"
+  input = """
+    channels 4
+    reuse 2
+    demand 2 at 0,0
+    demand 1 at 0,1
+    forbid 1 at 0,0
+    hold 0,0 to 0,1
+    """
+  stdout = """
+    2 cells, 4 channels, reuse distance 2
+    Demand 3 = 3 assigned + 0 unmet
+
+    Changes: 2 dropped, 1 added, in 2 cells
+    cell  channel  change
+    0,0         1  forbidden
+    0,0         4  added
+    0,1         4  over demand
+
+    Map (* pinned, + new)
+    cell  demand  assigned  unmet  channels
+    0,0        2         2      0  2 4+
+    0,1        1         1      0  3
+
+    Closest reuse
+    channel  cells  steps  between
+          2      1      -  not reused
+          3      1      -  not reused
+          4      1      -  not reused
+    Unused channels: 1
+
+    Unmet demand: none
+
+    """
+
+  expect_replan("", air, input, stdout)
+}
+
+test "held cells have their turns in the list's order, and not in that of their lines"
+    with scenarios {
+  air = "0,0 1\n0,1 1\n0,2 1\n"
+  input = """
+    channels 3
+    reuse 2
+    demand 1 at 0,0 to 0,2
+    forbid 3 at 0,0
+    forbid 2 at 0,2
+    hold 0,2
+    hold 0,1 to 9,9  # past the edge
+    """
+  stdout = """
+    3 cells, 3 channels, reuse distance 2
+    Demand 3 = 3 assigned + 0 unmet
+
+    Changes: 2 dropped, 2 added, in 2 cells
+    cell  channel  change
+    0,0         1  too close
+    0,0         2  added
+    0,2         1  too close
+    0,2         3  added
+
+    Map (* pinned, + new)
+    cell  demand  assigned  unmet  channels
+    0,0        1         1      0  2+
+    0,1        1         1      0  1
+    0,2        1         1      0  3+
+
+    Closest reuse
+    channel  cells  steps  between
+          1      1      -  not reused
+          2      1      -  not reused
+          3      1      -  not reused
+
+    Unmet demand: none
+
+    """
+
+  expect_replan("", air, input, stdout)
+}

@@ -281,7 +281,7 @@ pub spec fn Plan.drops_have_cause(self) -> Bool {
   }
 }
 
-// Keeps what it can of the air, cell by cell and lowest channel first.
+// Keeps what it can of the air, cell by cell and lowest channel first. The held cells go first.
 pub fn Plan.keep_all(edit self, air: Air) {
   proved require @has_no_air()
   claim @allowance == air.allowance
@@ -299,7 +299,9 @@ pub fn Plan.keep_all(edit self, air: Air) {
 
   @allowance = air.allowance
   @air.reserve(air.channels.size)
-  pairs = air.channels.keys().sorted()
+  in_order = air.channels.keys().sorted()
+  first = in_order.filter(((cell, _)) => @scenario.held.has(cell))
+  pairs = first + in_order.filter(((cell, _)) => not @scenario.held.has(cell))
   for done, pair in pairs {
     invariant every cell: Cell, channel: Channel {
       @air.has((cell, channel)) == pairs[..done].has((cell, channel))

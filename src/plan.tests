@@ -95,6 +95,12 @@ test "pins come first, then the earlier cell, and then the lower channel" {
   expect plan.channels(at(1, 0)) == [4] and not plan.not_kept.has((at(1, 0), 4))
 }
 
+test "a held cell comes before an earlier cell, but after a pin" {
+  plan = kept("pin 4 at -1,0\nhold 1,0", "0,0 1 2\n1,0 1 4")
+  expect plan.channels(at(1, 0)) == [1] and plan.channels(at(0, 0)) == [2]
+  expect plan.not_kept.get((at(1, 0), 4)) == :too_close
+}
+
 test "only an on-air channel that's moved counts toward the allowance, and only once" {
   var plan = kept("", "0,0 1\n3,0 1")
   plan.assign(at(0, 0), 2)
