@@ -84,6 +84,9 @@ pub fn changes(plan: Plan) -> List<Change> {
   claim result.all_distinct(change => (change.cell, change.channel))
   claim every change in result { is_recorded(plan, change) }
   claim result.count(change => change.kind == :released(:moved)) <= plan.allowance
+  claim every change in result {
+    if plan.scenario.held.has(change.cell) { change.kind != :released(:moved) }
+  }
 
   var pairs = differences(plan).keys()
   spec unsorted = pairs

@@ -835,3 +835,80 @@ test "held cells have their turns in the list's order, and not in that of their 
 
   expect_replan("", air, input, stdout)
 }
+
+test "a held cell isn't retuned, whatever --retune allows" with scenarios {
+  air = "0,0 1\n0,1 2\n"
+  input = """
+    channels 3
+    reuse 2
+    demand 1 at 0,0
+    demand 2 at 0,1
+    forbid 3 at 0,1
+    hold 0,0
+    """
+  stdout = """
+    2 cells, 3 channels, reuse distance 2
+    Demand 3 = 2 assigned + 1 unmet
+
+    Changes: none
+
+    Map (* pinned, + new)
+    cell  demand  assigned  unmet  channels
+    0,0        1         1      0  1
+    0,1        2         1      1  2
+
+    Closest reuse
+    channel  cells  steps  between
+          1      1      -  not reused
+          2      1      -  not reused
+    Unused channels: 3
+
+    Unmet demand
+    cell  demand  assigned  unmet  channels
+    0,1        2         1      1  2
+
+    """
+
+  expect_replan("--retune 1000000000", air, input, stdout)
+}
+
+test "an ordinary neighbor moves aside where a held one doesn't" with scenarios {
+  air = "0,0 1\n0,1 3\n0,2 2\n"
+  input = """
+    hold 0,0
+    channels 4
+    reuse 2
+    demand 1 at 0,0 to 0,2
+    demand 2 at 0,1
+    forbid 4 at 0,1
+    forbid 1 at 0,2
+    """
+  stdout = """
+    3 cells, 4 channels, reuse distance 2
+    Demand 4 = 4 assigned + 0 unmet
+
+    Changes: 1 dropped, 2 added, in 2 cells
+    cell  channel  change
+    0,1         2  added
+    0,2         2  moved
+    0,2         4  added
+
+    Map (* pinned, + new)
+    cell  demand  assigned  unmet  channels
+    0,0        1         1      0  1
+    0,1        2         2      0  2+ 3
+    0,2        1         1      0  4+
+
+    Closest reuse
+    channel  cells  steps  between
+          1      1      -  not reused
+          2      1      -  not reused
+          3      1      -  not reused
+          4      1      -  not reused
+
+    Unmet demand: none
+
+    """
+
+  expect_replan("--retune 1", air, input, stdout)
+}

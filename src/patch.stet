@@ -125,6 +125,7 @@ type Move { cell: Cell, to: Channel }
 spec fn can_move(plan: Plan, move: Move, from: Channel) -> Bool {
   plan.holds(move.cell, from)
     and not plan.pinned.has((move.cell, from))
+    and not plan.is_held(move.cell, from)
     and plan.is_free(move.cell, move.to)
 }
 
@@ -178,6 +179,7 @@ fn moves_to_clear(
     }
 
     if blocker == cell or plan.pinned.has((blocker, channel)) { return none }
+    if plan.is_held(blocker, channel) { return none }
     edit start = searches.get_or_insert(blocker, 1)
     free = first_free(plan, blocker, start)
     start = free else (plan.scenario.channel_count + 1)

@@ -32,8 +32,9 @@ test "nobody moves if one of them can't" {
 }
 
 // The same row, where the outer cells have channel 1 whether or not it's on the air.
-fn patched_within(allowance: Count, air: Str) -> List<List<Channel>> {
-  var plan = Plan(parse("channels 2\nreuse 2\ndemand 1 at -1,0 to 1,0\nforbid 2 at 0,0"))
+fn patched_within(allowance: Count, air: Str, more_lines: Str = "") -> List<List<Channel>> {
+  text = "channels 2\nreuse 2\ndemand 1 at -1,0 to 1,0\nforbid 2 at 0,0\n{more_lines}"
+  var plan = Plan(parse(text))
   plan.keep_all(Air { channels: parse_air(air), allowance })
   plan.assign(left, 1)
   plan.assign(right, 1)
@@ -46,6 +47,19 @@ test "neighbors move only if all their on-air channels fit the allowance" {
   allowance = each(0, 1, 2, 1_000_000_000)
   expect patched_within(allowance, air)
     == if allowance >= cost { [[2], [1], [2]] } else { [[1], [], [1]] }
+}
+
+test "nobody moves if one of them is held, whatever the allowance" {
+  hold = each("hold -1,0", "hold 1,0")
+  expect patched_within(1_000_000_000, "-1,0 1\n1,0 1", hold) == [[1], [], [1]]
+}
+
+test "a held cell moves off a channel that it didn't have on the air" {
+  expect patched_within(0, "1,0 3", "hold -1,0 to 1,0") == [[2], [1], [2]]
+}
+
+test "neighbors move aside for a held cell" {
+  expect patched_within(2, "-1,0 1\n1,0 1", "hold 0,0") == [[2], [1], [2]]
 }
 
 test "in a re-plan, a win makes room for a cell three neighbors away" {

@@ -60,6 +60,11 @@ pub type Plan {
     if reason == :moved { @moved.has(pair) }
   }
 
+  // No on-air channel is ever moved from a held cell, even to come back.
+  claim every cell: Cell, channel: Channel {
+    if @moved.has((cell, channel)) { not @scenario.held.has(cell) }
+  }
+
   claim every _, users in @users { users.reach == @scenario.reuse }
   claim every cell: Cell, channel: Channel {
     @holds(cell, channel) == (@users.get(channel) is some(users) and users.has(cell))
@@ -325,6 +330,11 @@ pub table Release | label: Str {
   given_up        | "given up"
 }
 
+// Says whether a held cell had this channel on the air. One that it has gained since isn't held.
+pub fn Plan.is_held(self, cell: Cell, channel: Channel) -> Bool {
+  @scenario.held.has(cell) and @air.has((cell, channel))
+}
+
 // Says whether moving a cell off a channel would count toward the allowance.
 pub fn Plan.move_counts(self, cell: Cell, channel: Channel) -> Bool {
   @air.has((cell, channel)) and not @moved.has((cell, channel))
@@ -334,6 +344,8 @@ pub fn Plan.allowance_left(self) -> Int { @allowance - @moved.size }
 
 // Takes a channel away from a cell, unless it's pinned there.
 pub fn Plan.release(edit self, cell: Cell, channel: Channel, reason: Release) {
+  proved require if reason == :moved { not @is_held(cell, channel) }
+
   // The reason has to be true: the cell has another channel to move to and the move fits the
   // allowance, or else it's close to a dark cell.
   proved require if reason == :moved {
