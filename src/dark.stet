@@ -29,11 +29,34 @@ pub spec fn can_be_served(plan: Plan, cell: Cell) -> Bool {
   is_dark(plan, cell) and any channel: Channel { can_take(plan, cell, channel) }
 }
 
-// Fewer cells must give up the one channel than the other, or as many, and it's no higher.
+// Says whether no held cell would lose an on-air channel if this cell took it.
+spec fn spares_held(plan: Plan, cell: Cell, channel: Channel) -> Bool {
+  every other: Cell {
+    if plan.holds(other, channel) and steps(cell, other) < plan.scenario.reuse {
+      not plan.is_held(other, channel)
+    }
+  }
+}
+
+spec fn can_be_served_in_round(plan: Plan, cell: Cell, may_take_held: Bool) -> Bool {
+  is_dark(plan, cell) and any channel: Channel {
+    can_take(plan, cell, channel) and (may_take_held or spares_held(plan, cell, channel))
+  }
+}
+
+// Returns how many of these cells would lose a held channel, and how many there are in all.
+fn cost_of(plan: Plan, givers: [Cell], channel: Channel) -> (Int, Int) {
+  (givers.count(giver => plan.is_held(giver, channel)), givers.size)
+}
+
+// The one channel costs less than the other, or as much, and it's no higher.
 spec fn is_preferred(plan: Plan, cell: Cell, one: Channel, other: Channel) -> Bool {
-  count = plan.blockers(cell, one).size
-  other_count = plan.blockers(cell, other).size
-  count < other_count or (count == other_count and one <= other)
+  givers = plan.blockers(cell, one)
+  other_givers = plan.blockers(cell, other)
+  held = givers.count(giver => plan.is_held(giver, one))
+  other_held = other_givers.count(giver => plan.is_held(giver, other))
+  if held != other_held { return held < other_held }
+  givers.size < other_givers.size or (givers.size == other_givers.size and one <= other)
 }
 
 spec fn darkens_nobody(before: Plan, after: Plan) -> Bool {
@@ -46,8 +69,8 @@ fn can_spare(plan: Plan, cell: Cell, channel: Channel) -> Bool {
   plan.channels(cell).size > 1 and not plan.pinned.has((cell, channel))
 }
 
-// Returns the channel that the fewest cells must give up to a dark cell, and the lowest among
-// equals, if it can take any.
+// Returns the channel that costs the least to give to a dark cell, and the lowest among equals, if
+// it can take any.
 fn channel_to_take(plan: Plan, cell: Cell) -> Channel? {
   proved require plan.scenario.needs.has(cell)
   claim if result is some(found) { can_take(plan, cell, found) }
@@ -58,14 +81,15 @@ fn channel_to_take(plan: Plan, cell: Cell) -> Channel? {
   }
 
   forbidden = plan.scenario.needs[cell].forbidden
-  var best: Channel? = none, fewest = 0, channel = forbidden.first_outside(1)
+  var best: Channel? = none, least = (0, 0), channel = forbidden.first_outside(1)
   while channel <= plan.scenario.channel_count {
     decreases max_number - channel
     invariant channel >= 1 and not is_in(channel, forbidden.spans)
     invariant if best is some(found) {
       found < channel
         and can_take(plan, cell, found)
-        and 0 < fewest == plan.blockers(cell, found).size
+        and least == cost_of(plan, plan.blockers(cell, found), found)
+        and least.1 > 0
     }
 
     invariant every other: Channel {
@@ -78,10 +102,11 @@ fn channel_to_take(plan: Plan, cell: Cell) -> Channel? {
 
     // Nothing beats a free channel, and there may be a billion more after it.
     if givers.is_empty() { return channel }
-    is_better = best is none or givers.size < fewest
+    cost = cost_of(plan, givers, channel)
+    is_better = best is none or cost < least
     if is_better and givers.all(giver => can_spare(plan, giver, channel)) {
       best = channel
-      fewest = givers.size
+      least = cost
     }
 
     channel = forbidden.first_outside(channel + 1)
@@ -124,8 +149,8 @@ fn hand_over(edit plan: Plan, cell: Cell, channel: Channel) {
 }
 
 // Gives a channel to a cell if it's dark and can take one, and says whether it did.
-fn serve(edit plan: Plan, cell: Cell) -> Bool {
-  claim result == can_be_served(old plan, cell)
+fn serve(edit plan: Plan, cell: Cell, may_take_held: Bool) -> Bool {
+  claim result == can_be_served_in_round(old plan, cell, may_take_held)
   claim if result { plan.channels(cell).size == 1 } else { identical(plan, old plan) }
   claim darkens_nobody(old plan, plan)
   claim every taken: Channel, other: Channel {
@@ -134,8 +159,18 @@ fn serve(edit plan: Plan, cell: Cell) -> Bool {
     }
   }
 
+  // A held cell loses an on-air channel only to a dark cell that can be served in no other way.
+  claim every other: Cell, channel: Channel {
+    if plan.is_held(other, channel) and (old plan).holds(other, channel) {
+      plan.holds(other, channel)
+        or (may_take_held and not can_be_served_in_round(old plan, cell, false))
+    }
+  }
+
   if not is_dark(plan, cell) { return false }
   channel = channel_to_take(plan, cell) else return false
+  takes_held = plan.blockers(cell, channel).any(giver => plan.is_held(giver, channel))
+  if takes_held and not may_take_held { return false }
   hand_over(edit plan, cell, channel)
   true
 }
@@ -154,6 +189,38 @@ proof fn serving_cuts_the_dark_count(before: Plan, after: Plan, cells: [Cell]) {
   }
 }
 
+// Gives each cell a turn, and returns those that were served.
+fn serve_round(edit plan: Plan, cells: [Cell], may_take_held: Bool) -> List<Cell> {
+  proved require if may_take_held {
+    every cell in cells { not can_be_served_in_round(plan, cell, false) }
+  }
+
+  claim darkens_nobody(old plan, plan)
+  claim if not result.is_empty() {
+    (any first in cells { can_be_served(old plan, first) })
+      and any winner in cells { is_dark(old plan, winner) and not is_dark(plan, winner) }
+  } else {
+    identical(plan, old plan)
+      and every cell in cells { not can_be_served_in_round(plan, cell, may_take_held) }
+  }
+
+  var served = List<Cell>()
+  for done, cell in cells {
+    invariant identical(plan.scenario, old plan.scenario) and darkens_nobody(old plan, plan)
+    invariant if not served.is_empty() {
+      (any first in cells { can_be_served(old plan, first) })
+        and any winner in cells { is_dark(old plan, winner) and not is_dark(plan, winner) }
+    } else {
+      identical(plan, old plan)
+        and every other in cells[..done] { not can_be_served_in_round(plan, other, may_take_held) }
+    }
+
+    if serve(edit plan, cell, may_take_held) { served.push(cell) }
+  }
+
+  served
+}
+
 // Serves the dark cells of a patched plan in this order, until none can take a channel.
 pub fn serve_dark_cells(edit plan: Plan, cells: [Cell]) {
   claim every cell in cells { not can_be_served(plan, cell) }
@@ -170,17 +237,11 @@ pub fn serve_dark_cells(edit plan: Plan, cells: [Cell]) {
     invariant identical(plan, old plan) or every cell in cells { plan.is_filled(cell) }
 
     spec start = plan
-    var served = List<Cell>()
-    for done, cell in cells {
-      invariant identical(plan.scenario, start.scenario) and darkens_nobody(start, plan)
-      invariant if not served.is_empty() {
-        (any first in cells { can_be_served(start, first) })
-          and any winner in cells { is_dark(start, winner) and not is_dark(plan, winner) }
-      } else {
-        identical(plan, start) and every other in cells[..done] { not can_be_served(start, other) }
-      }
+    var served = serve_round(edit plan, cells, may_take_held: false)
 
-      if serve(edit plan, cell) { served.push(cell) }
+    // A hold mustn't leave a cell dark, but it only yields once nothing else helps.
+    if served.is_empty() and not plan.scenario.held.is_empty() {
+      served = serve_round(edit plan, cells, may_take_held: true)
     }
 
     if served.is_empty() { return }

@@ -1,7 +1,7 @@
 import ./drawn { Few, Spot, distance }
-import ./parse { parse }
+import ./parse { parse, parse_air }
 import ./patch { patch }
-import ./scenario { Scenario }
+import ./scenario { Air, Scenario }
 
 const middle = Cell { q: 0, r: 0 }
 
@@ -58,25 +58,63 @@ test "the search ends at a free channel, however many there are" {
   expect channel_to_take(plan, middle) == 4
 }
 
+// Returns each cell's channels once the air is kept and the dark cells are served.
+fn served_from(lines: Str, air: Str) -> List<List<Channel>> {
+  var plan = Plan(parse("reuse 2\n{lines}"))
+  plan.keep_all(Air { channels: parse_air(air) })
+  cells = plan.scenario.needs.keys()
+  serve_dark_cells(edit plan, cells)
+  cells.map(cell => plan.channels(cell).sorted())
+}
+
+test "a dark cell leaves a held channel alone if it can" {
+  row = "channels 4\ndemand 2 at -1,0 to 1,0\nforbid 3-4 at 0,0\nhold -1,0"
+  expect served_from(row, "-1,0 1 3\n1,0 2 4") == [[1, 3], [2], [1, 4]]
+}
+
+test "two ordinary cells give up a channel before one held cell does" {
+  star = "channels 3\ndemand 2 at 0,0\ndemand 2 at -1,0\ndemand 2 at 0,1\ndemand 2 at 1,-1\n"
+  expect served_from(star + "forbid 3 at 0,0\nhold -1,0", "-1,0 1 3\n0,1 2 3\n1,-1 2 3")
+    == [[2], [1, 3], [1, 3], [1, 3]]
+}
+
+test "a held cell gives up a channel to a dark cell that can take no other" {
+  row = "channels 2\ndemand 2 at -1,0 to 0,0\nhold -1,0"
+  expect served_from(row, "-1,0 1 2") == [[2], [1]]
+}
+
+test "a held cell gives up nothing if serving another dark cell makes that needless" {
+  // At its first turn, 0,0 could only take channel 1 from the held cell. But 2,0 gives up channel 3
+  // to 3,0, so 1,0 gets it, and can then spare channel 2.
+  row = "channels 5\ndemand 2 at -1,0 to 3,0\nhold -1,0\n"
+  bans = "forbid 3-5 at 0,0\nforbid 1 4-5 at 1,0\nforbid 1-2 at 2,0\nforbid 1-2 4-5 at 3,0"
+  expect served_from(row + bans, "-1,0 1 5\n1,0 2\n2,0 3 4") == [[1, 5], [2], [3], [4, 5], [3]]
+}
+
 // A slow model of one cell's turn, from the rules in NOTES.md. It returns every cell's channels.
-fn model_turn(plan: Plan, cell: Cell) -> Map<Cell, List<Channel>> {
+fn model_turn(plan: Plan, cell: Cell, may_take_held: Bool) -> Map<Cell, List<Channel>> {
   Scenario { channel_count, reuse, needs, pins, .. } = copy plan.scenario
-  var held = Map.of(needs.keys(), other => (other, copy plan.channels(other)))
-  if needs[cell].demand == 0 or held[cell].size > 0 { return held }
+  var assigned = Map.of(needs.keys(), other => (other, copy plan.channels(other)))
+  if needs[cell].demand == 0 or assigned[cell].size > 0 { return assigned }
 
   close = needs.keys().filter(other => distance(cell, other) < reuse)
-  var choices = List<(Int, Channel)>()
+  var choices = List<(Int, Int, Channel)>()
   for channel in 1..=channel_count {
     if needs[cell].forbidden.spans.any(span => span.first <= channel <= span.last) { continue }
-    givers = close.filter(other => held[other].has(channel))
+    givers = close.filter(other => assigned[other].has(channel))
     if pins.any(pin => pin.channel == channel and givers.has(pin.cell)) { continue }
-    if givers.all(giver => held[giver].size >= 2) { choices.push((givers.size, channel)) }
+    if givers.any(giver => assigned[giver].size < 2) { continue }
+    held_count = givers.count(giver => {
+      plan.scenario.held.has(giver) and plan.air.has((giver, channel))
+    })
+
+    if may_take_held or held_count == 0 { choices.push((held_count, givers.size, channel)) }
   }
 
-  (_, taken) = choices.min() else return held
-  for other in close { held[other].retain(channel => channel != taken) }
-  held[cell].push(taken)
-  held
+  (_, _, taken) = choices.min() else return assigned
+  for other in close { assigned[other].retain(channel => channel != taken) }
+  assigned[cell].push(taken)
+  assigned
 }
 
 test "each cell's turn agrees with a slow model" (
@@ -84,11 +122,15 @@ test "each cell's turn agrees with a slow model" (
   bans: List<(Spot, Few)>,
   pins: List<(Spot, Few)>,
   busy: List<Spot>,
+  holds: List<Spot>,
+  on_air: List<(Spot, Few)>,
+  may_take_held: Bool,
 ) {
   set_time_limit(120s)
   var text = "channels {2 + more_channels}\nreuse {each(2, 3)}\ndemand 3 at -4,-4 to 4,4\n"
   lines = bans.map(((spot, below)) => "forbid {below + 1} at {spot.cell()} radius 1\n")
     + pins.map(((spot, below)) => "pin {below + 1} at {spot.cell()}\n")
+    + holds.map(spot => "hold {spot.cell()} radius 2\n")
   for line in lines {
     _ = Plan(parse(text + line)) catch _ { continue }
     text += line
@@ -96,11 +138,13 @@ test "each cell's turn agrees with a slow model" (
 
   // The busy cells take all that they can, which leaves many others dark.
   var plan = Plan(parse(text))
+  air = on_air.map(((spot, below)) => "{spot.cell()} {below + 1} {below + 2}\n").join("")
+  plan.keep_all(Air { channels: parse_air(air) })
   for spot in busy { patch(edit plan, [spot.cell()]) }
   for cell in plan.scenario.needs.keys() {
-    expected = model_turn(plan, cell)
+    expected = model_turn(plan, cell, may_take_held)
     is_served = expected[cell] != plan.channels(cell)
-    expect serve(edit plan, cell) == is_served
+    expect serve(edit plan, cell, may_take_held) == is_served
     expect expected.all((other, channels) => plan.channels(other) == channels)
   }
 }

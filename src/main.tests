@@ -912,3 +912,18 @@ test "an ordinary neighbor moves aside where a held one doesn't" with scenarios 
 
   expect_replan("--retune 1", air, input, stdout)
 }
+
+test "a hold doesn't leave a neighbor dark, though a pin does" with scenarios {
+  input = "channels 2\nreuse 2\ndemand 2 at 0,0\ndemand 1 at 0,1\nhold 0,0\n"
+  with_tool(() => {
+    scenarios.write_file("air.txt", "0,0 1 2\n")
+    expect run_command("--from air.txt", input: input).stdout.lines()[3..7] == [
+      "Changes: 1 dropped, 1 added, in 2 cells",
+      "cell  channel  change",
+      "0,0         1  given up",
+      "0,1         1  added",
+    ]
+    expect run_command("--from air.txt", input: input + "pin 1 2 at 0,0").stdout.lines()[3]
+      == "Changes: none"
+  })
+}
