@@ -57,12 +57,12 @@ def block(a, b):
 
 
 class Scenario:
-    """A scenario's lines, and what they mean. Add the demand first, then bans, and then pins."""
+    """A scenario's lines, and what they mean. Add the demand first, then bans, and then the rest."""
 
     def __init__(self, channel_count, reuse):
         self.channels, self.reuse = set(range(1, channel_count + 1)), reuse
         self.demand, self.forbidden, self.pins = {}, defaultdict(set), defaultdict(set)
-        self.lattice = None
+        self.lattice, self.held = None, set()
         # Each line is kept with the cells whose demand it sets.
         self.lines = [(f"channels {channel_count}", set()), (f"reuse {reuse}", set())]
         self.mistakes = []  # Each is a text that has to be refused, and the line to blame.
@@ -92,6 +92,10 @@ class Scenario:
         line = f"pin {' '.join(map(str, channels))} at {cell_text(cell)}"
         if self.add(line, pins <= allowed and len(pins) <= self.demand.get(cell, 0)):
             self.pins[cell] = pins
+
+    def hold(self, area):
+        if self.add(f"hold {area.text}", not area.cells.isdisjoint(self.demand)):
+            self.held |= area.cells.intersection(self.demand)
 
     def set_lattice(self, u, v):
         is_valid = u[0] * v[1] != u[1] * v[0] and keeps_distance(u, v, self.reuse)
@@ -305,24 +309,24 @@ def users_near(scenario, pairs, cell, channel):
 
 
 def keep(scenario, air):
-    """Follows steps 1 and 2 of re-planning. Returns what's then held, and why the rest isn't."""
-    held = {(cell, channel) for cell, channels in scenario.pins.items() for channel in channels}
-    counts, reasons = Counter(cell for cell, _ in held), {}
-    for cell, channel in sorted(air - held):
+    """Follows steps 1 and 2 of re-planning. Returns what's then kept, and why the rest isn't."""
+    kept = {(cell, channel) for cell, channels in scenario.pins.items() for channel in channels}
+    counts, reasons = Counter(cell for cell, _ in kept), {}
+    for cell, channel in sorted(air - kept, key=lambda pair: (pair[0] not in scenario.held, pair)):
         if cell not in scenario.demand:
             reasons[cell, channel] = "off the map"
         elif channel not in scenario.channels:
             reasons[cell, channel] = "no such channel"
         elif channel in scenario.forbidden[cell]:
             reasons[cell, channel] = "forbidden"
-        elif users_near(scenario, held, cell, channel):
+        elif users_near(scenario, kept, cell, channel):
             reasons[cell, channel] = "too close"
         elif counts[cell] == scenario.demand[cell]:
             reasons[cell, channel] = "over demand"
         else:
-            held.add((cell, channel))
+            kept.add((cell, channel))
             counts[cell] += 1
-    return held, reasons
+    return kept, reasons
 
 
 def read_changes(lines):
@@ -388,13 +392,29 @@ def check_replan(scenario, air, allowance, rng):
     assert list(changes.values()).count("moved") <= allowance
     if "given up" not in changes.values():
         assert not counts - Counter(cell for cell, _ in plan)
-    check_no_move_is_left(scenario, plan, costly=air if allowance < len(air) else set())
+    held = {pair for pair in air if pair[0] in scenario.held}
+    assert all(changes.get(pair) != "moved" for pair in held)
+    check_no_move_is_left(scenario, plan, costly=air if allowance < len(air) else held)
     assert sections_of(scenario.text(), "--from", "saved")[1] == ["Changes: none"]
     return changes
 
 
+def add_holds(scenario, rng):
+    """Holds some cells, and checks that a plan that's made afresh takes no notice."""
+    afresh = sections_of(scenario.text(), "--list", "--save", "afresh")
+    scenario.mistakes.clear()
+    for cell in rng.choices(sorted(scenario.demand), k=rng.randint(1, 5)):
+        near = rng.choice(around(cell, 2))
+        scenario.hold(rng.choice([single(near), disc(near, rng.randint(0, 6)), block(cell, near)]))
+
+    check_mistakes(scenario)
+    assert sections_of(scenario.shuffled_text(rng), "--list", "--save", "saved") == afresh
+    assert Path("saved").read_text() == Path("afresh").read_text()
+
+
 def check_replans(scenario, listed, rng):
-    """Re-plans a scenario from its own plan, and then from a damaged one after an edit."""
+    """Re-plans a scenario from its own plan, and then from a damaged one after an edit, without
+    holds and with them. Returns each kind of change that it saw, and whether its cell was held."""
     air = pairs_in(listed)
     assert sections_of(scenario.text(), "--list", "--save", "air") == listed
     assert Path("air").read_text() == saved_text(air)
@@ -411,7 +431,12 @@ def check_replans(scenario, listed, rng):
     air = {pair for pair in sorted(air) if rng.random() >= share}
     for cell in rng.choices(cells, k=int(share * len(cells))):
         air.add((rng.choice(around(cell, 1)), rng.randint(1, len(scenario.channels) + 1)))
-    return check_replan(scenario, air, rng.choice([0, 0, 1, 2, 5, 1_000_000_000]), rng)
+    changes = check_replan(scenario, air, rng.choice([0, 0, 1, 2, 5, 1_000_000_000]), rng)
+    kinds = {(words, False) for words in changes.values()}
+
+    add_holds(scenario, rng)
+    changes = check_replan(scenario, air, rng.choice([0, 2, 1_000_000_000, 1_000_000_000]), rng)
+    return kinds | {(words, True) for (cell, _), words in changes.items() if cell in scenario.held}
 
 
 def draw_scenario(rng):
@@ -473,12 +498,13 @@ for seed in range(240):
         check_drawing(scenario, listed)
         check_mistakes(scenario)
         assert sections_of(shuffled, "--list") == listed, shuffled
-        kinds_of_change.update(check_replans(scenario, listed, rng).values())
+        kinds_of_change.update(check_replans(scenario, listed, rng))
     except Exception:
         print(scenario.text())
         raise
 
-assert len(kinds_of_change) == 8, kinds_of_change
+# A held cell has every kind of change but `moved` and `off the map`.
+assert Counter(is_held for _, is_held in kinds_of_change) == {False: 8, True: 6}, kinds_of_change
 
 # The two cells in the middle have too many channels to draw.
 crowded = Scenario(40, reuse=2)

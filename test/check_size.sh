@@ -40,3 +40,10 @@ demand 1 at 0,0 to 1999,999
 forbid 1-12 at 1000,500" | "$PROGRAM" --list --from air --save air > out
 [ "$(sed -n 4p out)" = 'Changes: 1 dropped, 0 added, in 1 cell' ] || { head -n 9 out; exit 1; }
 [ "$(wc -l < air)" -eq 1999999 ]
+
+# It's the same with every cell held.
+echo "$largest
+demand 1 at 0,0 to 1999,999
+forbid 1-12 at 1000,500 to 1000,501
+hold 0,0 radius 1000000000" | "$PROGRAM" --list --from air --retune 1000000000 > out
+[ "$(sed -n 4p out)" = 'Changes: 1 dropped, 0 added, in 1 cell' ] || { head -n 9 out; exit 1; }

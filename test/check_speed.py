@@ -96,4 +96,11 @@ check_replan("a very busy cell", busy, busy + "demand 100000 at 0,0")
 # then leads to the next, along the map's edge.
 check_replan("a longer reuse distance", square(24, 3), square(24, 4), plain=square(20, 4))
 
+# Holds cost little, even if there are many, or they leave dark cells nothing else to take.
+holds = "".join(f"hold {q},{r} radius 6\n" for q in range(1, 250, 5) for r in range(1, 250, 5))
+check_replan("many holds", square(14, 3), square(14, 3) + holds)
+short = square(4, 2, side=200)
+bans = "".join(f"forbid 1-2 at {q},{r}\n" for q in range(1, 200, 3) for r in range(1, 200, 2))
+check_replan("dark cells among held ones", short, short + bans + "hold 0,0 radius 1000000000")
+
 assert not too_slow, too_slow
