@@ -65,6 +65,12 @@ spec fn darkens_nobody(before: Plan, after: Plan) -> Bool {
   }
 }
 
+spec fn keeps_held(before: Plan, after: Plan) -> Bool {
+  every cell: Cell, channel: Channel {
+    if before.is_held(cell, channel) and before.holds(cell, channel) { after.holds(cell, channel) }
+  }
+}
+
 fn can_spare(plan: Plan, cell: Cell, channel: Channel) -> Bool {
   plan.channels(cell).size > 1 and not plan.pinned.has((cell, channel))
 }
@@ -160,16 +166,21 @@ fn serve(edit plan: Plan, cell: Cell, may_take_held: Bool) -> Bool {
   }
 
   // A held cell loses an on-air channel only to a dark cell that can be served in no other way.
-  claim every other: Cell, channel: Channel {
-    if plan.is_held(other, channel) and (old plan).holds(other, channel) {
-      plan.holds(other, channel)
-        or (may_take_held and not can_be_served_in_round(old plan, cell, false))
-    }
-  }
+  claim keeps_held(old plan, plan)
+    or (may_take_held and not can_be_served_in_round(old plan, cell, false))
 
   if not is_dark(plan, cell) { return false }
   channel = channel_to_take(plan, cell) else return false
   takes_held = plan.blockers(cell, channel).any(giver => plan.is_held(giver, channel))
+  prove takes_held == not spares_held(plan, cell, channel)
+  prove every other: Channel {
+    if takes_held and can_take(plan, cell, other) { not spares_held(plan, cell, other) }
+  } by {
+    prove if takes_held and can_take(plan, cell, other) {
+      plan.blockers(cell, other).count(giver => plan.is_held(giver, other)) > 0
+    }
+  }
+
   if takes_held and not may_take_held { return false }
   hand_over(edit plan, cell, channel)
   true
@@ -196,6 +207,7 @@ fn serve_round(edit plan: Plan, cells: [Cell], may_take_held: Bool) -> List<Cell
   }
 
   claim darkens_nobody(old plan, plan)
+  claim may_take_held or keeps_held(old plan, plan)
   claim if not result.is_empty() {
     (any first in cells { can_be_served(old plan, first) })
       and any winner in cells { is_dark(old plan, winner) and not is_dark(plan, winner) }
@@ -207,6 +219,7 @@ fn serve_round(edit plan: Plan, cells: [Cell], may_take_held: Bool) -> List<Cell
   var served = List<Cell>()
   for done, cell in cells {
     invariant identical(plan.scenario, old plan.scenario) and darkens_nobody(old plan, plan)
+    invariant may_take_held or keeps_held(old plan, plan)
     invariant if not served.is_empty() {
       (any first in cells { can_be_served(old plan, first) })
         and any winner in cells { is_dark(old plan, winner) and not is_dark(plan, winner) }

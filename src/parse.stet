@@ -316,7 +316,19 @@ fn Draft.finish(take self) -> Scenario {
   }
 
   if scenario.needs.is_empty() { fail missing("demand") }
-  for ban in bans { apply_ban(edit scenario, ban) }
+  for done, ban in bans {
+    invariant have_same_demand(scenario.needs, old @needs)
+    invariant every earlier in bans[..done] { earlier.is_valid(scenario.channel_count, old @needs) }
+    invariant every cell: Cell, channel: Int {
+      is_forbidden(scenario.needs, cell, channel)
+        == (scenario.needs.has(cell)
+          and any earlier in bans[..done] { earlier.covers(cell, channel) })
+    }
+
+    apply_ban(edit scenario, ban)
+  }
+
+  prove every cell: Cell { scenario.needs.has(cell) == (old @needs).has(cell) }
   scenario.held = held_cells(holds, scenario.needs)
 
   if given is some(lattice) { apply_lattice(edit scenario, lattice) }

@@ -286,6 +286,20 @@ pub spec fn Plan.drops_have_cause(self) -> Bool {
   }
 }
 
+// A held cell lost a channel as too close only to another held cell, or to one that had it before.
+spec fn Plan.held_went_first(self, before: Plan) -> Bool {
+  every cell: Cell, channel: Channel {
+    if @scenario.held.has(cell) and @not_kept.get((cell, channel)) == :too_close {
+      any other: Cell {
+        other != cell
+          and @holds(other, channel)
+          and steps(cell, other) < @scenario.reuse
+          and (@scenario.held.has(other) or before.holds(other, channel))
+      }
+    }
+  }
+}
+
 // Keeps what it can of the air, cell by cell and lowest channel first. The held cells go first.
 pub fn Plan.keep_all(edit self, air: Air) {
   proved require @has_no_air()
@@ -301,12 +315,17 @@ pub fn Plan.keep_all(edit self, air: Air) {
   }
 
   claim @drops_have_cause()
+  claim @held_went_first(old self)
 
   @allowance = air.allowance
   @air.reserve(air.channels.size)
   in_order = air.channels.keys().sorted()
   first = in_order.filter(((cell, _)) => @scenario.held.has(cell))
+  spec held_count = first.size
   pairs = first + in_order.filter(((cell, _)) => not @scenario.held.has(cell))
+  prove every pair: (Cell, Channel) { in_order.has(pair) == air.channels.has(pair) }
+  prove every pair: (Cell, Channel) { pairs.has(pair) == in_order.has(pair) }
+  prove every index, pair in pairs { @scenario.held.has(pair.0) == (index < held_count) }
   for done, pair in pairs {
     invariant every cell: Cell, channel: Channel {
       @air.has((cell, channel)) == pairs[..done].has((cell, channel))
@@ -319,6 +338,10 @@ pub fn Plan.keep_all(edit self, air: Air) {
     }
 
     invariant @drops_have_cause()
+    invariant @held_went_first(old self)
+    invariant every cell: Cell, channel: Channel {
+      if done <= held_count and @air.has((cell, channel)) { @scenario.held.has(cell) }
+    }
 
     @keep(pair.0, pair.1)
   }
