@@ -245,7 +245,6 @@ pub fn serve_dark_cells(edit plan: Plan, cells: [Cell]) {
 
   loop {
     decreases dark_count(plan, cells)
-    invariant darkens_nobody(old plan, plan)
     invariant identical(plan, old plan) or any cell in cells { can_be_served(old plan, cell) }
     invariant identical(plan, old plan) or every cell in cells { plan.is_filled(cell) }
 

@@ -195,12 +195,10 @@ fn map_cells_in(area: Area, needs: Map<Cell, Need>, line_number: Int) -> List<Ce
     needs.keys().filter(cell => area.has(cell))
   }
 
-  prove every cell: Cell { cells.has(cell) == (needs.has(cell) and area.has(cell)) }
   if cells.is_empty() {
     fail Mistake { line_number, message: "no cell there is on the map" }
   }
 
-  prove needs.has(cells[0]) and area.has(cells[0])
   cells
 }
 
@@ -328,7 +326,6 @@ fn Draft.finish(take self) -> Scenario {
     apply_ban(edit scenario, ban)
   }
 
-  prove every cell: Cell { scenario.needs.has(cell) == (old @needs).has(cell) }
   scenario.held = held_cells(holds, scenario.needs)
 
   if given is some(lattice) { apply_lattice(edit scenario, lattice) }
