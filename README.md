@@ -158,18 +158,26 @@ file, comments, blank lines, cells and channel numbers are as in a scenario. Ord
 matter, and a cell may list no channels. With `--from`, it plans like this:
 
 1. The pins go in first.
-2. On-air channels are kept, cell by cell in `--list` order, lowest first. One is dropped for the first
-   of these reasons that applies: `off the map`, `no such channel`, `forbidden`, `too close` (to a cell
-   that has it by then), `over demand` (the cell is full by then).
+2. On-air channels are kept, cell by cell in `--list` order, lowest first. Held cells have their turns
+   before the others. A channel is dropped for the first of these reasons that applies: `off the map`,
+   `no such channel`, `forbidden`, `too close` (to a cell that has it by then), `over demand` (the cell
+   is full by then).
 3. Short cells take free channels, first those that their group has on the air, in the lattice that fits
    the air best. So new cells continue the pattern.
 4. Neighbors move aside whenever that wins a channel and fits the allowance. In all, at most N on-air
    channels leave their cells this way, with the reason `moved`. `--retune N` sets N, from 0, the
-   default, to 1,000,000,000. Moving other channels costs nothing.
+   default, to 1,000,000,000. Moving other channels costs nothing. A held cell's on-air channels are
+   never moved, whatever N is.
 5. Dark cells are served, whatever N is. What they take has the reason `given up`. Moves after that
-   still count toward N.
+   still count toward N. A held cell gives up an on-air channel only as a last resort, to a dark cell
+   that can take no other. The dark cell then takes the one that the fewest held cells must give up.
 
 A channel that leaves a cell and comes back isn't listed, and one that leaves twice shows its last reason.
+
+A line such as `hold 0,0 radius 2` makes the map's cells in that area *held*, as for a hospital or a
+gateway. There may be many such lines, anywhere, and they may overlap. A held cell that's short still
+gains channels, and those may be moved like any others. Held cells have no mark in the output or the
+saved file. A hold is weaker than a pin: it doesn't stop the drops of step 2, or keep a neighbor dark.
 
 Re-planning takes about as long as planning afresh: 13 s and 1.6 GB against 12 s and 1.5 GB, to plan and
 save 2,000,000 cells. But what's kept can itself cause a shortage that a fresh plan wouldn't have, and
@@ -188,11 +196,12 @@ Proved, of the scenario:
 - The map never has more than 2,000,000 cells, and a demand is refused for its size just if the map
   would pass the limit, with each cell counted once. That a `demand` line is held to that same limit
   and no lower one, and the message, are only tested.
-- Once all lines are read, a cell forbids just the channels of the bans that cover it. The demand,
-  the pins and the other settings are passed on unchanged.
+- Once all lines are read, a cell forbids just the channels of the bans that cover it. The held cells
+  are just the map's cells that a hold covers. The demand, the pins and the other settings are passed on
+  unchanged.
 - At that stage, it's refused just if a required line is missing, a ban names a channel that doesn't
-  exist or no cell of the map, or the spacing that's found for its lattice is too small. Finding
-  that spacing is only tested.
+  exist, a ban or a hold covers no cell of the map, or the spacing that's found for its lattice is too
+  small. Finding that spacing is only tested.
 
 Proved, of the plan for any scenario, whatever was on the air:
 
@@ -206,8 +215,8 @@ Proved, of the plan for any scenario, whatever was on the air:
 - No cell is left short while there's a channel that it could simply take.
 - Patching never leaves a cell with fewer channels, never panics and always ends.
 - The final plan has no dark cell that can take a channel.
-- A dark cell that's served takes one channel: the one that the fewest cells must give up, and the
-  lowest among equals. Just those cells give it up.
+- A dark cell that's served takes one channel: the one that the fewest held cells must give up from the
+  air, then the fewest cells in all, and the lowest among equals. Just those cells give it up.
 - Serving dark cells never leaves another cell dark, never panics and always ends. If none can take a
   channel, it leaves the plan as it was.
 - The channels that are found to be in use are just those that some cell has, in order. Each is
@@ -220,7 +229,11 @@ Proved, of re-planning:
 - An on-air channel that's gone from its cell has one of the seven reasons, and at most N are listed as
   `moved`.
 - When its turn comes in step 2, a channel is dropped just if one of the five reasons applies, and the
-  first is recorded. The order of the turns is only tested.
+  first is recorded. A held cell drops one as `too close` only for a pin or another held cell. The rest
+  of the order of the turns is only tested.
+- No held cell ever has a channel listed as `moved`.
+- A held cell gives up an on-air channel only to a dark cell that, at its turn, can take none without
+  a held cell's doing so, and only in a round that began with no dark cell that could.
 - A channel is `moved` only from a cell that has another free one, and it's `given up` only by a cell
   that's closer than the reuse distance to a dark one.
 - The list of changes has each difference between the air and the final plan, once, and nothing else. A
@@ -231,8 +244,10 @@ Proved, of re-planning:
 Only tested:
 
 - Reading the air, saving the plan, and printing the changes and the marks. test/check_output.py edits
-  each of its scenarios, damages the saved plan, and checks the re-plan against the steps above. That the
-  file is replaced whole or left untouched is tested with simulated kills, power cuts and disk failures.
+  each of its scenarios, damages the saved plan, and checks the re-plan against the steps above, without
+  holds and with them. That the file is replaced whole or left untouched is tested with simulated kills,
+  power cuts and disk failures.
+- That `hold` lines change nothing that's printed or saved without `--from`.
 - That no move is left that would win a channel, among those that cost nothing or with an ample allowance.
   With a tight one, only a few examples are tested.
 - That new cells continue the pattern, and enlarging an even map with enough channels leaves nothing unmet.
