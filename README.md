@@ -186,22 +186,20 @@ then it takes as long as a shortage does. Raising the reuse distance from 3 to 4
 
 ## What's proved, and what's tested
 
-The proofs begin once each line's words have been read as numbers, cells and areas, and end before
-the plan is put into text. They cover runs that finish, and not one that runs out of memory.
+The proofs are about the planning, and not about text. It's only tested that each line and option
+reaches the planner as you wrote it, that an area means what this page says, and that the plan is
+printed and saved as it was made. The proofs cover runs that finish, and not one that runs out of memory.
 
 Proved, of the scenario:
 
-- A demand is set in just the cells of its area, and replaces what they had. That an area means what
-  this page says is only tested.
-- The map never has more than 2,000,000 cells, and a demand is refused for its size just if the map
-  would pass the limit, with each cell counted once. That a `demand` line is held to that same limit
-  and no lower one, and the message, are only tested.
-- Once all lines are read, a cell forbids just the channels of the bans that cover it. The held cells
-  are just the map's cells that a hold covers. The demand, the pins and the other settings are passed on
-  unchanged.
-- At that stage, it's refused just if a required line is missing, a ban names a channel that doesn't
-  exist, a ban or a hold covers no cell of the map, or the spacing that's found for its lattice is too
-  small. Finding that spacing is only tested.
+- A demand is set in just the cells of its area, and replaces what they had.
+- The map never has more than 2,000,000 cells. A demand is refused for its size just if the map would
+  pass a limit, with each cell counted once. That this limit is no lower than 2,000,000 is only tested.
+- A cell forbids just the channels of the bans that cover it, and is held just if a hold covers it.
+  Bans and holds don't alter the demand, the pins or the other settings.
+- If each line is valid by itself, the scenario goes on to planning unless a required line is missing,
+  a ban names a channel that doesn't exist, a ban or a hold covers no cell of the map, or its lattice
+  repeats closer than the reuse distance. Measuring how closely a lattice repeats is only tested.
 
 Proved, of the plan for any scenario, whatever was on the air:
 
@@ -209,7 +207,7 @@ Proved, of the plan for any scenario, whatever was on the air:
   forbidden or is too close to another, or a cell has more than its demand.
 - Two cells closer than the reuse distance never share a channel, and the distance that's used is
   the length of the shortest walk from hexagon to hexagon.
-- No cell has a channel that it forbids, that doesn't exist or that it already has.
+- No cell has a channel that it forbids or that doesn't exist, or has one twice.
 - Every pinned channel is in its cell.
 - A cell's assigned and unmet channels add up to its demand, and unmet is never negative.
 - No cell is left short while there's a channel that it could simply take.
@@ -219,31 +217,32 @@ Proved, of the plan for any scenario, whatever was on the air:
   air, then the fewest cells in all, and the lowest among equals. Just those cells give it up.
 - Serving dark cells never leaves another cell dark, never panics and always ends. If none can take a
   channel, it leaves the plan as it was.
-- The channels that are found to be in use are just those that some cell has, in order. Each is
-  found once, and so is each of its cells.
-- The closest reuse that's found for a channel is two cells that have it, and no two are closer.
-  None is found only if the channel isn't reused.
+- The channels in use are listed once each, in order, with the right number of cells.
+- A channel's closest reuse is two cells that have it, and no two are closer. Every channel that's
+  reused has one.
 
 Proved, of re-planning:
 
 - An on-air channel that's gone from its cell has one of the seven reasons, and at most N are listed as
-  `moved`.
+  `moved`. N doesn't limit the other six.
 - When its turn comes in step 2, a channel is dropped just if one of the five reasons applies, and the
   first is recorded. A held cell drops one as `too close` only for a pin or another held cell. The rest
   of the order of the turns is only tested.
-- No held cell ever has a channel listed as `moved`.
-- A held cell gives up an on-air channel only to a dark cell that, at its turn, can take none without
-  a held cell's doing so, and only in a round that began with no dark cell that could.
+- No held cell ever has a channel listed as `moved`. It can still be retuned: it may drop channels in
+  step 2 or give them up in step 5, even all that it had on the air.
+- When a dark cell is served, it takes a held cell's on-air channel only if it can take no other just
+  then. The dark cells that can do without one are served first. This doesn't mean that there was no
+  other way: a larger `--retune` might have spared the held cell.
 - A channel is `moved` only from a cell that has another free one, and it's `given up` only by a cell
-  that's closer than the reuse distance to a dark one.
+  that's closer than the reuse distance to a dark one. That holds at the time, and not always in the
+  final plan: a cell may move to a channel, and then lose that to a dark cell.
 - The list of changes has each difference between the air and the final plan, once, and nothing else. A
   loss shows the last reason that was recorded for it.
-- Without `--retune`, if the air is just the channels of a plan that was made for the same scenario, the
-  new plan has just those channels too. That a saved file reads back as that plan is only tested.
+- Without `--retune`, re-planning an unchanged scenario from its own plan changes nothing.
 
 Only tested:
 
-- Reading the air, saving the plan, and printing the changes and the marks. test/check_output.py edits
+- Saving a plan and reading it back, and printing the changes and the marks. test/check_output.py edits
   each of its scenarios, damages the saved plan, and checks the re-plan against the steps above, without
   holds and with them. That the file is replaced whole or left untouched is tested with simulated kills,
   power cuts and disk failures.
