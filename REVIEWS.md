@@ -49,3 +49,51 @@ examples, a `/` separates lines.
    1,000,000,000, though the same radius at 0,0 is allowed. Only NOTES.md gives this limit.
 
 The owner has already accepted that a re-plan doesn't warn when planning afresh would do better.
+
+## 2027-01-07, of ff18e98: one bug found
+
+### Bug: pins on many different channels turn seconds into minutes
+A gateway on a large map keeps its 400 channels, by one `pin` line:
+
+    printf 'channels 512\nreuse 3\ndemand 1 at 1,1 to 1000,1000\ndemand 400 at 5,5\n' > gateway.txt
+    hexplan gateway.txt --list --save before.txt > /dev/null                    # 3.5 s
+    echo "pin $(grep '^5,5 ' before.txt | cut -d' ' -f2-) at 5,5" >> gateway.txt
+    hexplan gateway.txt --list --save after.txt > /dev/null                     # 144 s
+
+- **The right answer** is a plan in a few seconds. The pins are in one cell of a million, and ask only for
+  what it was given anyway. No demand is unmet and no cell is dark, so none of README.md's slow cases
+  applies. With `--from before.txt`, the pinned scenario takes 3 s.
+- **The program** took 144 s in a release build, 40 times as long, to save a file that's the same as
+  before.txt. `pin 1 2 … 400` is as slow. With 200 pins and 256 channels it took 77 s, with 100 and 128 it
+  took 39 s, and with 40 and 64 it took 18 s, each against under 4 s without the pins. A small map hides
+  it: 400 pins on 10,000 cells take 0.3 s.
+- **It needs no busy cell.** Plan `channels 1000 / reuse 20 / demand 3 at 1,1 to 1000,1000`, and copy the
+  channels of the 91 cells in `100,100 radius 5` into `pin` lines, as the ticket's owner did by hand. The
+  saved plan is the same, and takes 47 s in place of 5.5 s.
+
+### What else I tried
+- 10,000 drawn scenarios with no holds, of which about 8,300 were valid before and after an edit. Plans,
+  re-plans and refusals were the same, byte for byte, as those of f75917a, from before holds. Shuffling
+  all but the `demand` lines changed no re-plan.
+- 30,000 small edits, re-planned with and without a hold on one cell. No hold made its cell lose more.
+- About 480 kinds of scenario, timed at 5,000 and 40,000 cells, with given lattices, scattered bans and
+  pins, holds and seven kinds of edit. None panicked. The slowest run took 36 s (see item 2 below).
+- Odd file names, repeated options, `--save=FILE`, file modes, odd numbers and spaces, and the longest
+  lattice vectors.
+
+### For the owner to decide
+These are as the rules say, or outside them. A `/` separates lines, as above.
+
+1. **A re-plan retunes working cells for no gain, even with no `--retune`.** Save the plan of `channels 4 /
+   reuse 2 / demand 1 at 0,0 radius 1`, add `demand 2 at 0,0 radius 1 / demand 1 at 0,1 / forbid 1 at 0,1`,
+   and re-plan. -1,1 and 1,0 gain the unused channel 4, and then give up 2, all that they had on the air, to
+   0,1. Giving 4 to 0,1 meets as much demand and retunes neither, which is what happens with
+   `hold 0,0 radius 1`. The rule of "the lowest among equals" asks for this, though the aim was to "change
+   only what must change". Should a dark cell prefer a channel that its neighbors have only just gained?
+2. **A shortage can take longer than README.md says.** `channels 24 / reuse 4 / demand 2 at 1,1 to 500,500 /
+   lattice 5,0 0,6` takes 91 s, against 0.7 s without the `lattice` line, which causes the shortage. That's
+   120 times as long, where README.md says 5 to 20, or double that with dark cells. Is that acceptable for
+   a lattice that has more groups than there are channels?
+3. **A second `--from` silently replaces the first.** With `--from north.txt --from south.txt`, the north's
+   cells are planned as new, and no channel that they lose is listed. Likewise, only the last `--save` is
+   written. Should a repeated option be refused?
