@@ -372,6 +372,41 @@ test "no plan is saved after a mistake, or printed if it can't be saved" with sc
   })
 }
 
+test "--save may name the plan on the air, but not the scenario" with scenarios {
+  coast = "channels 2\nreuse 2\ndemand 1 at 0,0 to 0,1\n"
+  stdout = """
+    2 cells, 2 channels, reuse distance 2
+    Demand 2 = 2 assigned + 0 unmet
+
+    Changes: 0 dropped, 1 added, in 1 cell
+    cell  channel  change
+    0,1         1  added
+
+    Map (* pinned, + new)
+    cell  demand  assigned  unmet  channels
+    0,0        1         1      0  2
+    0,1        1         1      0  1+
+
+    Closest reuse
+    channel  cells  steps  between
+          1      1      -  not reused
+          2      1      -  not reused
+
+    Unmet demand: none
+
+    """
+
+  with_tool(() => {
+    scenarios.write_file("coast.txt", coast)
+    scenarios.write_file("air.txt", "0,0 2\n")
+    expect run_command("coast.txt --save ./coast.txt")
+      == refused(2, "--save would overwrite the scenario, coast.txt")
+    expect run_command("coast.txt --list --from air.txt --save air.txt") == CommandResult { stdout }
+    expect scenarios.read_file("coast.txt") == coast
+    expect scenarios.read_file("air.txt") == "0,0 2\n0,1 1\n"
+  })
+}
+
 test "the file is replaced whole or left untouched, whatever fails" with scenarios {
   with_tool(() => {
     scenarios.write_file("air.txt", "0,0 1\n")
