@@ -34,6 +34,15 @@ type Width = Int where it >= 1
 
 Options is cli.Cli { file as "FILE", from as "--from FILE", save as "--save FILE" }
 
+// The scenario's named file is never overwritten, and saving is the only way to change a file.
+claim before io.save(saved, _, _) {
+  any io.reader_or_stdin(named) returned _ {
+    if named is some(path) { io.is_same_file(path, saved) returned false }
+  }
+}
+
+claim never uses files except [files.read, io.save]
+
 fn complain(exit_code: u8, message: Str) -> u8 {
   io.report(exit_code, "hexplan: {system.unquoted_line(message)}")
 }
@@ -49,6 +58,9 @@ fn read_air(file: cli.File, allowance: Count) -> Air {
 }
 
 fn main() -> u8 {
+  // A command that's refused saves nothing.
+  claim if result is 1 | 2 { io.save never returned _ }
+
   options = cli.read<Options>("hexplan") catch e { return cli.report(e) }
   input = read_input(options.file) catch e { return complain(2, "{e}") }
   text = input.utf8() else return complain(1, "the scenario isn't UTF-8 text")

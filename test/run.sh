@@ -27,6 +27,28 @@ if [ -w /dev/full ]; then
   expect_text err 'the output is incomplete'
 fi
 
+# However the scenario is named, it can't be saved over by any other name.
+cp in original
+mkdir folder
+ln in hard
+ln -s in soft
+ln -s ../soft folder/softer
+ln -s . here
+names="in ./in $PWD/in folder/../in here//in hard soft folder/softer"
+for scenario in $names /dev/stdin; do
+  for saved in $names; do
+    expect_exit 2 "$PROGRAM" "$scenario" --save "$saved" < in
+    expect_text err 'would overwrite the scenario'
+    [ ! -s out ]
+    cmp "$saved" original
+  done
+done
+
+# A copy of it is another file, and a scenario may come through a pipe that has a name.
+expect_exit 0 "$PROGRAM" in --save original
+expect_exit 0 sh -c 'cat in | "$PROGRAM" /dev/stdin --save piped'
+cmp original piped
+
 printf 'pin 8 at 0,0\n' >> in
 expect_exit 1 "$PROGRAM" in
 expect_text err 'line 4'
