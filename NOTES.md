@@ -27,6 +27,7 @@
     read or written, no plan is printed or saved.
 14. No held cell ever has a channel listed as `moved`.
 15. Without `--from`, valid `hold` lines change nothing that's printed or saved.
+16. A refused command changes no file, and the scenario's named file is never overwritten.
 
 ## Other rules
 - The command finds the two lattice vectors, unless the scenario gives its own.

@@ -153,9 +153,12 @@ cell  demand  assigned  unmet  channels
 1,2        1         1      0  3+
 ```
 
-`--save` writes the plan before it's printed, and replaces the file whole or not at all. In a `--from`
-file, comments, blank lines, cells and channel numbers are as in a scenario. Order and repeats don't
-matter, and a cell may list no channels. With `--from`, it plans like this:
+`--save` writes the plan before it's printed, and replaces the file whole or not at all. It may name the
+`--from` file, but naming the scenario's file, by any spelling or link, is refused with 2. A scenario on
+standard input isn't checked, so `hexplan --save coast.txt < coast.txt` does overwrite it.
+
+In a `--from` file, comments, blank lines, cells and channel numbers are as in a scenario. Order and
+repeats don't matter, and a cell may list no channels. With `--from`, it plans like this:
 
 1. The pins go in first.
 2. On-air channels are kept, cell by cell in `--list` order, lowest first. Held cells have their turns
@@ -240,12 +243,18 @@ Proved, of re-planning:
   loss shows the last reason that was recorded for it.
 - Without `--retune`, re-planning an unchanged scenario from its own plan changes nothing.
 
+Proved, of the command:
+
+- It changes no file except by saving, and doesn't save to the file that the scenario was named by, as
+  the system identified them before planning. If it exits with 1 or 2, no save has succeeded.
+
 Only tested:
 
 - Saving a plan and reading it back, and printing the changes and the marks. test/check_output.py edits
   each of its scenarios, damages the saved plan, and checks the re-plan against the steps above, without
   holds and with them. That the file is replaced whole or left untouched is tested with simulated kills,
   power cuts and disk failures.
+- That other spellings of the scenario's name, and hard and symbolic links to it, count as that file.
 - That `hold` lines change nothing that's printed or saved without `--from`.
 - That no move is left that would win a channel, among those that cost nothing or with an ample allowance.
   With a tight one, only a few examples are tested.

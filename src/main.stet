@@ -63,6 +63,13 @@ fn main() -> u8 {
 
   options = cli.read<Options>("hexplan") catch e { return cli.report(e) }
   input = read_input(options.file) catch e { return complain(2, "{e}") }
+  if options.save is some(file) and options.file is some(named) and named.path() is some(path) {
+    is_scenario = io.is_same_file(path, file.path()) catch e { return complain(2, "{e}") }
+    if is_scenario {
+      return complain(2, "--save would overwrite the scenario, {named.text()}")
+    }
+  }
+
   text = input.utf8() else return complain(1, "the scenario isn't UTF-8 text")
   var air: Air? = none
   if options.from is some(file) {
