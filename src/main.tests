@@ -962,3 +962,127 @@ test "a hold doesn't leave a neighbor dark, though a pin does" with scenarios {
       == "Changes: none"
   })
 }
+
+test "a dark cell takes the channel that the fewest cells have on the air" with scenarios {
+  air = "0,0 1\n0,2 1 2\n"
+  input = """
+    channels 2
+    reuse 2
+    demand 2 at 0,0 to 0,2
+    demand 1 at 0,1
+    """
+  stdout = """
+    3 cells, 2 channels, reuse distance 2
+    Demand 5 = 3 assigned + 2 unmet
+
+    Changes: 1 dropped, 1 added, in 2 cells
+    cell  channel  change
+    0,1         2  added
+    0,2         2  given up
+
+    Map (* pinned, + new)
+    cell  demand  assigned  unmet  channels
+    0,0        2         1      1  1
+    0,1        1         1      0  2+
+    0,2        2         1      1  1
+
+    Closest reuse
+    channel  cells  steps  between
+          1      2      2  0,0 and 0,2
+          2      1      -  not reused
+
+    Unmet demand
+    cell  demand  assigned  unmet  channels
+    0,0        2         1      1  1
+    0,2        2         1      1  1
+
+    """
+
+  expect_replan("", air, input, stdout)
+}
+
+test "a dark cell takes from more cells, if fewer have that channel on the air" with scenarios {
+  air = "-1,1 1\n0,-1 3\n1,0 1 2\n"
+  input = """
+    channels 3
+    reuse 2
+    demand 1 at 0,0
+    demand 2 at 1,0
+    demand 2 at -1,1
+    demand 2 at 0,-1
+    forbid 3 at -1,0 to 1,1
+    forbid 1 at 0,-1
+    """
+  stdout = """
+    4 cells, 3 channels, reuse distance 2
+    Demand 7 = 4 assigned + 3 unmet
+
+    Changes: 1 dropped, 1 added, in 2 cells
+    cell  channel  change
+    0,0         2  added
+    1,0         2  given up
+
+    Map (* pinned, + new)
+    cell  demand  assigned  unmet  channels
+    -1,1       2         1      1  1
+    0,-1       2         1      1  3
+    0,0        1         1      0  2+
+    1,0        2         1      1  1
+
+    Closest reuse
+    channel  cells  steps  between
+          1      2      2  -1,1 and 1,0
+          2      1      -  not reused
+          3      1      -  not reused
+
+    Unmet demand
+    cell  demand  assigned  unmet  channels
+    -1,1       2         1      1  1
+    0,-1       2         1      1  3
+    1,0        2         1      1  1
+
+    """
+
+  expect_replan("", air, input, stdout)
+}
+
+test "if as few have each channel on the air, a dark cell takes the one that fewest have"
+    with scenarios {
+  air = "0,0 1 2\n0,2 3\n"
+  input = """
+    channels 3
+    reuse 2
+    demand 2 at 0,0 to 0,2
+    demand 1 at 0,1
+    forbid 3 at 0,1
+    forbid 2 at 0,2
+    """
+  stdout = """
+    3 cells, 3 channels, reuse distance 2
+    Demand 5 = 5 assigned + 0 unmet
+
+    Changes: 1 dropped, 3 added, in 3 cells
+    cell  channel  change
+    0,0         2  given up
+    0,0         3  added
+    0,1         2  added
+    0,2         1  added
+
+    Map (* pinned, + new)
+    cell  demand  assigned  unmet  channels
+    0,0        2         2      0  1 3+
+    0,1        1         1      0  2+
+    0,2        2         2      0  1+ 3
+
+    Closest reuse
+    channel  cells  steps  between
+          1      2      2  0,0 and 0,2
+          2      1      -  not reused
+          3      2      2  0,0 and 0,2
+
+    Unmet demand: none
+
+    """
+
+  expect_replan("", air, input, stdout)
+}
