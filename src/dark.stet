@@ -56,12 +56,32 @@ spec fn is_preferred(plan: Plan, cell: Cell, one: Channel, other: Channel) -> Bo
   held = givers.count(giver => plan.is_held(giver, one))
   other_held = other_givers.count(giver => plan.is_held(giver, other))
   if held != other_held { return held < other_held }
+  on_air = givers.count(giver => plan.air.has((giver, one)))
+  other_on_air = other_givers.count(giver => plan.air.has((giver, other)))
+  if on_air != other_on_air { return on_air < other_on_air }
   givers.size < other_givers.size or (givers.size == other_givers.size and one <= other)
 }
 
 spec fn darkens_nobody(before: Plan, after: Plan) -> Bool {
   every cell: Cell {
     if is_dark(after, cell) { is_dark(before, cell) }
+  }
+}
+
+// Says whether no cell would lose an on-air channel if this cell took it.
+spec fn spares_air(plan: Plan, cell: Cell, channel: Channel) -> Bool {
+  every other: Cell {
+    if plan.holds(other, channel) and steps(cell, other) < plan.scenario.reuse {
+      not plan.air.has((other, channel))
+    }
+  }
+}
+
+spec fn keeps_air(before: Plan, after: Plan) -> Bool {
+  every cell: Cell, channel: Channel {
+    if before.air.has((cell, channel)) and before.holds(cell, channel) {
+      after.holds(cell, channel)
+    }
   }
 }
 
@@ -168,6 +188,13 @@ fn serve(edit plan: Plan, cell: Cell, may_take_held: Bool) -> Bool {
   // A held cell loses an on-air channel only to a dark cell that can be served in no other way.
   claim keeps_held(old plan, plan)
     or (may_take_held and not can_be_served_in_round(old plan, cell, false))
+
+  // No working cell is retuned for a dark cell that could be served without that.
+  claim every other: Channel {
+    if can_take(old plan, cell, other) and spares_air(old plan, cell, other) {
+      keeps_air(old plan, plan)
+    }
+  }
 
   if not is_dark(plan, cell) { return false }
   channel = channel_to_take(plan, cell) else return false

@@ -98,23 +98,30 @@ fn model_turn(plan: Plan, cell: Cell, may_take_held: Bool) -> Map<Cell, List<Cha
   if needs[cell].demand == 0 or assigned[cell].size > 0 { return assigned }
 
   close = needs.keys().filter(other => distance(cell, other) < reuse)
-  var choices = List<(Int, Int, Channel)>()
+  var choices = List<(Int, Int, Int, Channel)>()
   for channel in 1..=channel_count {
     if needs[cell].forbidden.spans.any(span => span.first <= channel <= span.last) { continue }
     givers = close.filter(other => assigned[other].has(channel))
     if pins.any(pin => pin.channel == channel and givers.has(pin.cell)) { continue }
     if givers.any(giver => assigned[giver].size < 2) { continue }
-    held_count = givers.count(giver => {
-      plan.scenario.held.has(giver) and plan.air.has((giver, channel))
-    })
-
-    if may_take_held or held_count == 0 { choices.push((held_count, givers.size, channel)) }
+    retuned = givers.filter(giver => plan.air.has((giver, channel)))
+    held_count = retuned.count(giver => plan.scenario.held.has(giver))
+    if may_take_held or held_count == 0 {
+      choices.push((held_count, retuned.size, givers.size, channel))
+    }
   }
 
-  (_, _, taken) = choices.min() else return assigned
+  (_, _, _, taken) = choices.min() else return assigned
   for other in close { assigned[other].retain(channel => channel != taken) }
   assigned[cell].push(taken)
   assigned
+}
+
+fn expect_model_turn(edit plan: Plan, cell: Cell, may_take_held: Bool) {
+  expected = model_turn(plan, cell, may_take_held)
+  is_served = expected[cell] != plan.channels(cell)
+  expect serve(edit plan, cell, may_take_held) == is_served
+  expect expected.all((other, channels) => plan.channels(other) == channels)
 }
 
 test "each cell's turn agrees with a slow model" (
@@ -141,10 +148,26 @@ test "each cell's turn agrees with a slow model" (
   air = on_air.map(((spot, below)) => "{spot.cell()} {below + 1} {below + 2}\n").join("")
   plan.keep_all(Air { channels: parse_air(air) })
   for spot in busy { patch(edit plan, [spot.cell()]) }
-  for cell in plan.scenario.needs.keys() {
-    expected = model_turn(plan, cell, may_take_held)
-    is_served = expected[cell] != plan.channels(cell)
-    expect serve(edit plan, cell, may_take_held) == is_served
-    expect expected.all((other, channels) => plan.channels(other) == channels)
+  for cell in plan.scenario.needs.keys() { expect_model_turn(edit plan, cell, may_take_held) }
+}
+
+data Neighbor { on_air: [Few; 2], is_held: Bool }
+
+test "a turn agrees with the model, whatever the neighbors had on the air or have gained" (
+  neighbors: [Neighbor; 6],
+  may_take_held: Bool,
+) {
+  var text = "channels 4\nreuse 2\ndemand 2 at 0,0 radius 1\n", air = ""
+  ring = parse(text).needs.keys().filter(cell => cell != middle)
+  for index, neighbor in neighbors {
+    if neighbor.is_held { text += "hold {ring[index]}\n" }
+    for channel in neighbor.on_air.filter(channel => channel > 0) {
+      air += "{ring[index]} {channel}\n"
+    }
   }
+
+  var plan = Plan(parse(text))
+  plan.keep_all(Air { channels: parse_air(air) })
+  patch(edit plan, ring)
+  expect_model_turn(edit plan, middle, may_take_held)
 }
