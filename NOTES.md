@@ -28,6 +28,9 @@
 14. No held cell ever has a channel listed as `moved`.
 15. Without `--from`, valid `hold` lines change nothing that's printed or saved.
 16. A refused command changes no file, and the scenario's named file is never overwritten.
+17. Of the channels that it can take, a dark cell takes the one that the fewest held cells must give up
+    from the air, then the one that the fewest cells must give up from the air, then the fewest cells
+    in all, and the lowest among equals. That applies even if more demand is then unmet.
 
 ## Other rules
 - The command finds the two lattice vectors, unless the scenario gives its own.
@@ -55,9 +58,6 @@
 - Channels are matched to groups 1,024 at a time, starting with those that the fewest cells forbid. So
   with more channels than that, a group may miss one that suits it, unless it's patched in or taken.
 - Patching may move a cell off its pattern's channel, but never leaves it with fewer channels.
-- Dark cells are served once the plan is chosen and patched, even if more demand is then unmet. Each
-  takes one channel: the one that the fewest held cells must give up from the air, then the one that
-  the fewest cells must give up, and the lowest among equals.
 - Dark cells take their turns a group at a time, from 0,0 outward. When all have had a turn, what they
   freed is patched in, and those that are still dark try again. Held cells' on-air channels are left
   alone until a whole round serves nobody. Then they may be taken, for one round.

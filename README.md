@@ -172,8 +172,10 @@ repeats don't matter, and a cell may list no channels. With `--from`, it plans l
    default, to 1,000,000,000. Moving other channels costs nothing. A held cell's on-air channels are
    never moved, whatever N is.
 5. Dark cells are served, whatever N is. What they take has the reason `given up`. Moves after that
-   still count toward N. A held cell gives up an on-air channel only as a last resort, to a dark cell
-   that can take no other. The dark cell then takes the one that the fewest held cells must give up.
+   still count toward N. A dark cell takes the channel that the fewest held cells must give up from the
+   air, then the one that the fewest cells must give up from the air, then the fewest cells in all, and
+   the lowest among equals, even if more demand is then unmet. A held cell gives up an on-air channel
+   only as a last resort, to a dark cell that can take no other.
 
 A channel that leaves a cell and comes back isn't listed, and one that leaves twice shows its last reason.
 
@@ -217,7 +219,8 @@ Proved, of the plan for any scenario, whatever was on the air:
 - Patching never leaves a cell with fewer channels, never panics and always ends.
 - The final plan has no dark cell that can take a channel.
 - A dark cell that's served takes one channel: the one that the fewest held cells must give up from the
-  air, then the fewest cells in all, and the lowest among equals. Just those cells give it up.
+  air, then the fewest cells from the air, then the fewest in all, and the lowest among equals. Just
+  those cells give it up. If it could just then be served with no cell losing an on-air channel, it is.
 - Serving dark cells never leaves another cell dark, never panics and always ends. If none can take a
   channel, it leaves the plan as it was.
 - The channels in use are listed once each, in order, with the right number of cells.

@@ -44,9 +44,12 @@ spec fn can_be_served_in_round(plan: Plan, cell: Cell, may_take_held: Bool) -> B
   }
 }
 
-// Returns how many of these cells would lose a held channel, and how many there are in all.
-fn cost_of(plan: Plan, givers: [Cell], channel: Channel) -> (Int, Int) {
-  (givers.count(giver => plan.is_held(giver, channel)), givers.size)
+// Returns how many of these cells would lose a held channel, how many would lose one that they had
+// on the air, and how many there are in all.
+fn cost_of(plan: Plan, givers: [Cell], channel: Channel) -> (Int, Int, Int) {
+  held = givers.count(giver => plan.is_held(giver, channel))
+  on_air = givers.count(giver => plan.air.has((giver, channel)))
+  (held, on_air, givers.size)
 }
 
 // The one channel costs less than the other, or as much, and it's no higher.
@@ -74,6 +77,20 @@ spec fn spares_air(plan: Plan, cell: Cell, channel: Channel) -> Bool {
     if plan.holds(other, channel) and steps(cell, other) < plan.scenario.reuse {
       not plan.air.has((other, channel))
     }
+  }
+}
+
+proof fn preferring_spares_as_much(plan: Plan, cell: Cell, one: Channel, other: Channel) {
+  require plan.blockers(cell, one) returns _, is_preferred(plan, cell, one, other)
+  claim if spares_held(plan, cell, other) { spares_held(plan, cell, one) }
+  claim if spares_air(plan, cell, other) { spares_air(plan, cell, one) }
+
+  prove if spares_held(plan, cell, other) {
+    plan.blockers(cell, other).count(giver => plan.is_held(giver, other)) == 0
+  }
+
+  prove if spares_air(plan, cell, other) {
+    plan.blockers(cell, other).count(giver => plan.air.has((giver, other))) == 0
   }
 }
 
@@ -107,7 +124,7 @@ fn channel_to_take(plan: Plan, cell: Cell) -> Channel? {
   }
 
   forbidden = plan.scenario.needs[cell].forbidden
-  var best: Channel? = none, least = (0, 0), channel = forbidden.first_outside(1)
+  var best: Channel? = none, least = (0, 0, 0), channel = forbidden.first_outside(1)
   while channel <= plan.scenario.channel_count {
     decreases max_number - channel
     invariant channel >= 1 and not is_in(channel, forbidden.spans)
@@ -115,7 +132,7 @@ fn channel_to_take(plan: Plan, cell: Cell) -> Channel? {
       found < channel
         and can_take(plan, cell, found)
         and least == cost_of(plan, plan.blockers(cell, found), found)
-        and least.1 > 0
+        and least.2 > 0
     }
 
     invariant every other: Channel {
@@ -130,6 +147,14 @@ fn channel_to_take(plan: Plan, cell: Cell) -> Channel? {
     if givers.is_empty() { return channel }
     cost = cost_of(plan, givers, channel)
     is_better = best is none or cost < least
+    prove if best is some(found) {
+      if is_better {
+        is_preferred(plan, cell, channel, found)
+      } else {
+        is_preferred(plan, cell, found, channel)
+      }
+    }
+
     if is_better and givers.all(giver => can_spare(plan, giver, channel)) {
       best = channel
       least = cost
@@ -201,11 +226,12 @@ fn serve(edit plan: Plan, cell: Cell, may_take_held: Bool) -> Bool {
   takes_held = plan.blockers(cell, channel).any(giver => plan.is_held(giver, channel))
   prove takes_held == not spares_held(plan, cell, channel)
   prove every other: Channel {
-    if takes_held and can_take(plan, cell, other) { not spares_held(plan, cell, other) }
-  } by {
-    prove if takes_held and can_take(plan, cell, other) {
-      plan.blockers(cell, other).count(giver => plan.is_held(giver, other)) > 0
+    if can_take(plan, cell, other) {
+      (spares_held(plan, cell, channel) or not spares_held(plan, cell, other))
+        and (spares_air(plan, cell, channel) or not spares_air(plan, cell, other))
     }
+  } by {
+    if can_take(plan, cell, other) { preferring_spares_as_much(plan, cell, channel, other) }
   }
 
   if takes_held and not may_take_held { return false }
