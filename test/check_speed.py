@@ -5,6 +5,7 @@ import os
 import random
 import resource
 import subprocess
+from pathlib import Path
 
 too_slow = []
 
@@ -21,10 +22,10 @@ def seconds(text, *options, exit_code=0):
     return used() - before
 
 
-def check(name, text, plain_seconds, *options):
+def check(name, text, plain_seconds, *options, limit=8):
     times = seconds(text, *options) / plain_seconds
     print(f"{name}: {times:.1f} times as long as the plain scenario")
-    if times > 8:
+    if times > limit:
         too_slow.append(name)
 
 
@@ -71,6 +72,26 @@ def check_dark_cells():
 
 
 check_dark_cells()
+
+
+def check_pins(name, plain, cells):
+    """Pinning these cells to what they were given takes at most about twice as long."""
+    plain_seconds = seconds(plain, "--save", "unpinned")
+    given = dict(line.split(" ", 1) for line in Path("unpinned").read_text().splitlines())
+    pins = "".join(f"pin {given[f'{q},{r}']} at {q},{r}\n" for q, r in cells)
+    check(name, plain + pins, plain_seconds, "--save", "pinned", limit=2.5)
+    assert Path("pinned").read_text() == Path("unpinned").read_text(), name
+
+
+def disc(q, r, radius):
+    span = range(-radius, radius + 1)
+    return [(q + right, r + down) for right in span for down in span if abs(right + down) <= radius]
+
+
+gateway = "channels 512\nreuse 3\ndemand 1 at 1,1 to 400,400\ndemand 400 at 5,5\n"
+wide = "channels 1000\nreuse 20\ndemand 3 at 1,1 to 400,400\n"
+check_pins("a pinned gateway", gateway, [(5, 5)])
+check_pins("a pinned town", wide, disc(100, 100, 5))
 
 
 def check_replan(name, before, after, plain=None):
