@@ -75,12 +75,13 @@ check_dark_cells()
 
 
 def check_pins(name, plain, cells):
-    """Pinning these cells to what they were given takes at most about twice as long."""
+    """Pinning these cells to what they were given takes at most about twice as long. Says whether
+    the plan stayed the same, which it needn't."""
     plain_seconds = seconds(plain, "--save", "unpinned")
     given = dict(line.split(" ", 1) for line in Path("unpinned").read_text().splitlines())
     pins = "".join(f"pin {given[f'{q},{r}']} at {q},{r}\n" for q, r in cells)
     check(name, plain + pins, plain_seconds, "--save", "pinned", limit=2.5)
-    assert Path("pinned").read_text() == Path("unpinned").read_text(), name
+    return Path("pinned").read_text() == Path("unpinned").read_text()
 
 
 def disc(q, r, radius):
@@ -90,8 +91,18 @@ def disc(q, r, radius):
 
 gateway = "channels 512\nreuse 3\ndemand 1 at 1,1 to 400,400\ndemand 400 at 5,5\n"
 wide = "channels 1000\nreuse 20\ndemand 3 at 1,1 to 400,400\n"
-check_pins("a pinned gateway", gateway, [(5, 5)])
-check_pins("a pinned town", wide, disc(100, 100, 5))
+assert check_pins("a pinned gateway", gateway, [(5, 5)])
+assert check_pins("a pinned town", wide, disc(100, 100, 5))
+check_pins("a pinned region", wide, disc(200, 200, 80))
+hub = "channels 200000\nreuse 2\ndemand 1 at 1,1 to 200,200\ndemand 150000 at 5,5\n"
+check_pins("a very busy cell that's pinned", hub, [(5, 5)])
+for seed in range(4):
+    rng = random.Random(seed)
+    cells = [(rng.randint(1, 300), rng.randint(1, 300)) for _ in range(rng.choice([300, 3000]))]
+    reuse, demand = rng.choice([(4, 10), (10, 4), (20, 3), (30, 2)])
+    plain = f"channels 2000\nreuse {reuse}\ndemand {demand} at 1,1 to 300,300\n"
+    plain += "".join(f"demand 50 at {q},{r}\n" for q, r in cells[:3])
+    check_pins(f"scattered pins {seed}", plain, cells)
 
 
 def check_replan(name, before, after, plain=None):
