@@ -110,6 +110,10 @@ with the channels. Serving dark cells all over the map about doubles it. If bans
 each dark cell can only be served after the one before, the time grows with the square of that chain:
 12,000 cells in such a row take 15 s.
 
+Pinning cells to what they were given takes at most about twice as long, however many channels that
+pins. The exception is a great many pinned cells that are mixed in among unpinned ones, at a long reuse
+distance. With `reuse 20`, a scattered tenth of the map took just over twice as long, and half took 6 times.
+
 ## Saving and re-planning
 
 Save the example's plan, ban a channel that's in use, and plan again from what's on the air:
@@ -272,8 +276,9 @@ Only tested:
   bans, a channel for each group and each unit of the highest demand meets all demand. No group is dealt
   none while another has two, one of which it could use. Channels with high numbers are dealt too.
 - That serving dark cells leaves the lattice and the pattern as they were.
-- Speed. test/check_speed.py checks that many bans, uneven demand or many dark cells cost little extra
-  time, and times re-plans too. test/check_size.sh plans and re-plans a map of exactly 2,000,000 cells,
+- Speed. test/check_speed.py checks that many bans, many pins, uneven demand or many dark cells cost
+  little extra time, and times re-plans too.
+  test/check_size.sh plans and re-plans a map of exactly 2,000,000 cells,
   and has one more refused. Vast areas are tested too. That refusing one takes no more time or memory
   than reading the largest map was measured by hand.
 - That the lattices keep the reuse distance, and that the first has the fewest groups possible. A

@@ -5,16 +5,16 @@ pub type Reach = Int where it >= 1
 
 // The grid is cut into tiles that are `reach` cells on a side. So whatever is closer than that to a
 // cell is in its tile or in one of the eight around it.
-data Tile { column: Int, row: Int }
+pub data Tile { column: Int, row: Int }
 
 // The middle tile is first, since it's the likeliest to end a search.
-const shifts = [(0, 0), (-1, 0), (0, -1), (1, 0), (0, 1), (-1, 1), (1, -1), (-1, -1), (1, 1)]
+pub const shifts = [(0, 0), (-1, 0), (0, -1), (1, 0), (0, 1), (-1, 1), (1, -1), (-1, -1), (1, 1)]
 
-fn tile_of(cell: Cell, reach: Reach) -> Tile {
+pub fn tile_of(cell: Cell, reach: Reach) -> Tile {
   Tile { column: cell.q.floor_div(reach), row: cell.r.floor_div(reach) }
 }
 
-fn Tile.shifted(self, shift: (Int, Int)) -> Tile {
+pub fn Tile.shifted(self, shift: (Int, Int)) -> Tile {
   Tile { column: @column + shift.0, row: @row + shift.1 }
 }
 

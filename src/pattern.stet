@@ -3,6 +3,7 @@ import graph
 import ./channels { Channel }
 import ./hex { Cell, steps }
 import ./lattice { GroupId, Lattice }
+import ./pins { PoolPins }
 import ./plan { Plan }
 import ./scenario { Scenario }
 import ./tally { Tally }
@@ -118,29 +119,26 @@ fn slots_of(pattern: Pattern, scenario: Scenario, layer_count: Int) -> List<Slot
   slots
 }
 
-fn pinned_channels(plan: Plan) -> Set<Channel> {
-  Set.of(plan.scenario.pins.map(pin => pin.channel))
-}
-
 // How badly a channel suits a group.
 data Misfit {
   cost: Int,  // 2 for each short cell that can't have it, and 1 unless it's pinned in the group
   is_useless: Bool,  // Some cells are short, and no cell of the group would have it.
 }
 
-fn misfits(plan: Plan, group: Group, pool: [Channel], pinned: Set<Channel>) -> List<Misfit> {
-  short = group.cells.filter(cell => plan.unmet(cell) > 0)
+fn misfits(
+  plan: Plan,
+  pattern: Pattern,
+  id: GroupId,
+  pool: [Channel],
+  pins: PoolPins,
+) -> List<Misfit> {
+  // A channel of the pool isn't dealt yet, so only a ban or a pin can stand in its way.
+  short = pattern.groups[id].cells.filter(cell => plan.unmet(cell) > 0)
   tally = Tally(plan.scenario, short)
-  pool.map(channel => {
-    // A channel of the pool isn't dealt yet, so only a ban or a pin can stand in its way.
-    is_pinned = pinned.has(channel)
-    left_out = if is_pinned {
-      short.count(cell => not plan.holds(cell, channel) and plan.refusal(cell, channel) is not none)
-    } else {
-      tally.forbidding(channel)
-    }
-
-    is_at_home = is_pinned and group.cells.any(cell => plan.holds(cell, channel))
+  blocked = pins.blocking(plan.scenario, short)
+  List.filled_by(pool.size, column => {
+    left_out = tally.forbidding(pool[column]) + blocked[column]
+    is_at_home = pins.is_in_group(pool[column], id)
     Misfit {
       cost: 2 * left_out + Int(not is_at_home),
       is_useless: left_out > 0 and left_out == short.size and not is_at_home,
@@ -159,12 +157,12 @@ fn Slot.cost(self, misfit: Misfit, cell_count: Int) -> Int {
 
 // Returns a different channel of the pool for each slot, with the least cost in all.
 fn match_up(plan: Plan, pattern: Pattern, slots: [Slot], pool: [Channel]) -> List<Channel> {
-  pinned = pinned_channels(plan)
+  pins = PoolPins(plan, pattern.lattice, pool)
   var by_group = Map<GroupId, List<Misfit>>(), costs = List<u32>()
   for slot in slots {
     row = by_group.get_or_insert_by(
       slot.group,
-      () => misfits(plan, pattern.groups[slot.group], pool, pinned),
+      () => misfits(plan, pattern, slot.group, pool, pins),
     )
     for misfit in row { costs.push(u32(slot.cost(misfit, plan.scenario.needs.size))) }
   }
@@ -204,7 +202,7 @@ const pool_size = 2 * batch_size
 // Returns the best `count` channels to deal, if there are so many. Those that the fewest cells
 // forbid come first, and among equals the pinned ones, and then the lowest.
 fn best_channels(plan: Plan, tally: Tally, count: Int) -> List<Channel> {
-  pinned = pinned_channels(plan)
+  pinned = Set.of(plan.scenario.pins.map(pin => pin.channel))
   others = tally.least_forbidden(count).filter(channel => not pinned.has(channel))
   var channels = pinned.keys().sorted() + others
   channels.sort_by(channel => tally.forbidding(channel))

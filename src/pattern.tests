@@ -1,4 +1,4 @@
-import ./drawn { Few, Shape, SmallChannel, Spot, Statement }
+import ./drawn { Few, Shape, SmallChannel, SmallReuse, Spot, Statement }
 import ./lattice { candidates }
 import ./parse { parse }
 
@@ -124,4 +124,40 @@ test "finds a pattern that suits the pins and bans, whatever its channels' numbe
 
 test "deals more slots than fit in a batch" {
   expect laid("channels 1200\nreuse 2\ndemand 400 at 0,0 radius 1").total_unmet() == 0
+}
+
+// A slow model, which asks the plan about each cell of the group.
+fn model_misfit(plan: Plan, group: Group, channel: Channel) -> Misfit {
+  short = group.cells.filter(cell => plan.unmet(cell) > 0)
+  left_out =
+    short.count(cell => not plan.holds(cell, channel) and plan.refusal(cell, channel) is not none)
+  is_at_home = group.cells.any(cell => plan.pinned.has((cell, channel)))
+  Misfit {
+    cost: 2 * left_out + Int(not is_at_home),
+    is_useless: not short.is_empty() and left_out == short.size and not is_at_home,
+  }
+}
+
+test "how badly each channel suits each group agrees with a slow model" (
+  reuse: SmallReuse,
+  pins: List<(Spot, Few)>,
+  statements: List<Statement>,
+) {
+  set_time_limit(120s)
+  var text = "channels 12\nreuse {reuse}\ndemand 2 at -4,-4 to 4,4\n"
+  lines = pins.map(((spot, below)) => "pin {below + 1} at {spot.cell()}\n")
+    + statements.map(statement => statement.line())
+  for line in lines {
+    _ = Plan(parse(text + line)) catch _ { continue }
+    text += line
+  }
+
+  plan = Plan(parse(text))
+  pattern = Pattern(candidates(reuse)[0], plan.scenario)
+  pool: List<Channel> = [1, 2, 4, 5, 7, 12]
+  pool_pins = PoolPins(plan, pattern.lattice, pool)
+  for id, group in pattern.groups {
+    expect misfits(plan, pattern, id, pool, pool_pins)
+      == pool.map(channel => model_misfit(plan, group, channel))
+  }
 }

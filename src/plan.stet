@@ -476,7 +476,7 @@ fn Plan.pin(edit self, pin: Pin) {
     }
   }
 
-  if not @holds(pin.cell, pin.channel) {
+  if not @is_user(pin.cell, pin.channel) {
     if @refusal(pin.cell, pin.channel) is some(refusal) {
       message = "can't pin channel {pin.channel} at {pin.cell}: {refusal.reason}"
       fail Mistake { line_number: pin.line_number, message }
