@@ -700,6 +700,25 @@ test "--retune needs --from, and a number from 0 to 1,000,000,000" with scenario
   })
 }
 
+test "an option that takes a value is refused if it's given twice" with scenarios {
+  input = "channels 3\nreuse 2\ndemand 1 at 0,0 to 0,3\n"
+  with_tool(() => {
+    scenarios.write_file("north.txt", "0,0 3\n0,1 2\n")
+    scenarios.write_file("south.txt", "0,2 1\n0,3 2\n")
+    for (option, args) in [
+      ("--from", "--list --from north.txt --from south.txt"),
+      ("--save", "--save a.txt --list --save b.txt"),
+      ("--from", "--from north.txt --from=north.txt --save a.txt"),
+      ("--save", "--save=a.txt --save a.txt"),
+      ("--retune", "--from north.txt --retune 0 --retune 0 --save a.txt"),
+      ("--width", "--width 100 --save a.txt --width 100"),
+    ] {
+      expect run_command(args, input: input) == refused(2, "{option} was given twice (see --help)")
+      expect scenarios.read_file("a.txt") is none and scenarios.read_file("b.txt") is none
+    }
+  })
+}
+
 test "without --from, a hold changes nothing" with scenarios {
   input = "channels 4\nreuse 2\ndemand 1 at 0,0 to 1,1\nhold 0,0 radius 1000000000\n"
   stdout = """
