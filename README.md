@@ -13,6 +13,7 @@ also save a plan, and later change only what must change.
 It exits with 0 if it printed a plan, even one that leaves demand unmet. It exits with 1 for a mistake
 in the scenario or the plan on the air, 2 for a wrong option or a file that it can't read or write, 3 if
 output was lost, and 102 if memory ran out. A closed pipe, as with `| head`, ends it quietly with 141.
+An option that's given twice is a wrong option, even with the same value.
 
 ## An example
 

@@ -61,7 +61,7 @@ fn main() -> u8 {
   // A command that's refused saves nothing.
   claim if result is 1 | 2 { io.save never returned _ }
 
-  options = cli.read<Options>("hexplan") catch e { return cli.report(e) }
+  options = cli.read<Options>("hexplan", reject_repeats: true) catch e { return cli.report(e) }
   input = read_input(options.file) catch e { return complain(2, "{e}") }
   if options.save is some(file) and options.file is some(named) and named.path() is some(path) {
     is_scenario = io.is_same_file(path, file.path()) catch e { return complain(2, "{e}") }
