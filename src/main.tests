@@ -1105,3 +1105,40 @@ test "if as few have each channel on the air, a dark cell takes the one that few
 
   expect_replan("", air, input, stdout)
 }
+
+test "--retune moves nothing if all demand is met without it" with scenarios {
+  air = "0,0 1\n"
+  input = """
+    channels 3
+    reuse 2
+    demand 1 at 0,0 to 0,2
+    demand 2 at 0,1
+    """
+  stdout = """
+    3 cells, 3 channels, reuse distance 2
+    Demand 4 = 4 assigned + 0 unmet
+
+    Changes: 0 dropped, 3 added, in 2 cells
+    cell  channel  change
+    0,1         2  added
+    0,1         3  added
+    0,2         1  added
+
+    Map (* pinned, + new)
+    cell  demand  assigned  unmet  channels
+    0,0        1         1      0  1
+    0,1        2         2      0  2+ 3+
+    0,2        1         1      0  1+
+
+    Closest reuse
+    channel  cells  steps  between
+          1      2      2  0,0 and 0,2
+          2      1      -  not reused
+          3      1      -  not reused
+
+    Unmet demand: none
+
+    """
+
+  expect_replan("--retune {each(0, 1, 1_000_000_000)}", air, input, stdout)
+}
