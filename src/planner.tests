@@ -226,3 +226,27 @@ test "holds change nothing in a plan that's made afresh" (
   expect report(with_holds, :list) == report(without, :list)
   expect saved_text(with_holds.plan) == saved_text(without.plan)
 }
+
+// A channel of 0 stands for none.
+data Site { is_busy: Bool, on_air: Few, banned: Few }
+
+test "an allowance changes nothing if all demand is met without it, and nothing is given up" (
+  row: [Site; 5],
+) {
+  set_time_limit(120s)
+  var text = "channels {each(4, 5)}\nreuse 2\n", air = ""
+  for q, site in row {
+    text += "demand {1 + Int(site.is_busy)} at {q},0\n"
+    if site.banned > 0 { text += "forbid {site.banned} at {q},0\n" }
+    if site.on_air > 0 { air += "{q},0 {site.on_air}\n" }
+  }
+
+  without = solve(parse(text), Air { channels: parse_air(air) })
+  printed = report(without, :list)
+  if not printed.contains("Unmet demand: none") or printed.contains("given up") { return }
+  for allowance in [1, 1_000_000_000] {
+    retuned = solve(parse(text), Air { channels: parse_air(air), allowance })
+    expect report(retuned, :list) == printed
+    expect saved_text(retuned.plan) == saved_text(without.plan)
+  }
+}
