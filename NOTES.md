@@ -31,6 +31,8 @@
 17. Of the channels that it can take, a dark cell takes the one that the fewest held cells must give up
     from the air, then the one that the fewest cells must give up from the air, then the fewest cells
     in all, and the lowest among equals. That applies even if more demand is then unmet.
+18. When the re-plan without `--retune` meets all demand and lists nothing as `given up`, every N
+    prints and saves just that plan.
 
 ## Other rules
 - The command finds the two lattice vectors, unless the scenario gives its own.
@@ -78,8 +80,8 @@
   channel that's pinned too close to it.
 - If a held cell loses an on-air channel and gets it back, that channel can't be moved either.
 - A `hold` is refused if it covers no cell of the map. A cell whose demand is 0 is on the map.
-- A short cell wins the lowest channel whose moves all fit the allowance, even if a higher one would
-  cost less. If they don't all fit, nobody moves.
+- Where rule 18 doesn't apply, a short cell wins the lowest channel whose moves all fit the allowance,
+  even if a higher one would cost less. If they don't all fit, nobody moves.
 - With one demand everywhere, no pins or bans, and enough channels for every group, enlarging the map
   of a plan made afresh leaves nothing unmet. A saved plan doesn't name its lattice, so if the scenario
   had a `lattice` line, it needs to keep it.

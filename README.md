@@ -182,6 +182,9 @@ repeats don't matter, and a cell may list no channels. With `--from`, it plans l
    the lowest among equals, even if more demand is then unmet. A held cell gives up an on-air channel
    only as a last resort, to a dark cell that can take no other.
 
+If the re-plan without `--retune` meets all demand and lists nothing as `given up`, every N prints and
+saves just that plan. Otherwise the allowance may be spent even where it gains nothing.
+
 A channel that leaves a cell and comes back isn't listed, and one that leaves twice shows its last reason.
 
 A line such as `hold 0,0 radius 2` makes the map's cells in that area *held*, as for a hospital or a
@@ -193,6 +196,10 @@ Re-planning takes about as long as planning afresh: 13 s and 1.6 GB against 12 s
 save 2,000,000 cells. But what's kept can itself cause a shortage that a fresh plan wouldn't have, and
 then it takes as long as a shortage does. Raising the reuse distance from 3 to 4 on 90,000 cells took
 5 s and left a fifth to a third of the demand unmet, where planning afresh took 0.4 s and met it all.
+
+With `--retune`, the re-plan without it is tried first, so one that needs it takes up to about twice as
+long. That try stops early if the pins and the air leave some cell too few channels. If it goes on,
+and meets a shortage that retuning avoids, it takes as long as that shortage does.
 
 ## What's proved, and what's tested
 
@@ -264,6 +271,7 @@ Only tested:
   power cuts and disk failures.
 - That other spellings of the scenario's name, and hard and symbolic links to it, count as that file.
 - That `hold` lines change nothing that's printed or saved without `--from`.
+- That `--retune` changes nothing if the re-plan without it meets all demand and gives nothing up.
 - That no move is left that would win a channel, among those that cost nothing or with an ample allowance.
   With a tight one, only a few examples are tested.
 - That new cells continue the pattern, and enlarging an even map with enough channels leaves nothing unmet.

@@ -124,8 +124,31 @@ fn solve_with(scenario: Scenario, air: Air?, lattice: Lattice) -> Solution {
   Solution { pattern, plan, is_replan: air is not none }
 }
 
-// Returns the plan that leaves the least unmet, of those from each lattice.
-fn best_patched(scenario: Scenario, air: Air?) -> Solution {
+// Says whether the pins and on-air channels around a cell leave it fewer channels than its demand.
+fn is_boxed_in(plan: Plan, cell: Cell) -> Bool {
+  need = plan.scenario.needs[cell]
+  var open_count = 0, channel = need.forbidden.first_outside(1)
+  while open_count < need.demand {
+    if channel > plan.scenario.channel_count { return true }
+    is_closed = plan.blockers(cell, channel).any(other => {
+      other != cell and (plan.pinned.has((other, channel)) or plan.air.has((other, channel)))
+    })
+
+    if not is_closed { open_count += 1 }
+    channel = need.forbidden.first_outside(channel + 1)
+  }
+
+  false
+}
+
+// If this is true, no lattice meets all demand while the on-air channels stay where they are.
+fn has_boxed_in_cell(plan: Plan) -> Bool {
+  plan.scenario.needs.any((cell, _) => plan.unmet(cell) > 0 and is_boxed_in(plan, cell))
+}
+
+// Returns the plan that leaves the least unmet, of those from each lattice. A trial is only of use
+// if it meets all demand, so it stops once it can't.
+fn best_patched(scenario: Scenario, air: Air?, is_trial: Bool = false) -> Solution {
   claim succeeds == pins_keep_rules(scenario)
   claim if succeeds {
     is_plan_for(result.plan, scenario)
@@ -148,7 +171,7 @@ fn best_patched(scenario: Scenario, air: Air?) -> Solution {
   var best = solve_with(scenario, air, ranked[0].0)
   for (lattice, its_fit) in ranked[1..] {
     tolerated = if its_fit == on_air.size { 0 } else { on_air.size }
-    if best.plan.total_unmet() <= tolerated { break }
+    if best.plan.total_unmet() <= tolerated or (is_trial and has_boxed_in_cell(best.plan)) { break }
     other = solve_with(scenario, air, lattice)
     if other.plan.total_unmet() < best.plan.total_unmet() { best = other }
   }
@@ -156,19 +179,50 @@ fn best_patched(scenario: Scenario, air: Air?) -> Solution {
   best
 }
 
+// All demand is met, and each on-air channel that was given up has come back.
+fn needs_no_retuning(plan: Plan) -> Bool {
+  plan.total_unmet() == 0 and plan.released.all((pair, _) => plan.is_user(pair.0, pair.1))
+}
+
+// Returns the re-plan that's made with no allowance, if it needs no retuning.
+fn without_retuning(scenario: Scenario, air: Air) -> Solution? {
+  claim succeeds == pins_keep_rules(scenario)
+  claim if succeeds and result is some(solution) {
+    is_plan_for(solution.plan, scenario)
+      and is_ready(solution, scenario)
+      and starts_from(solution.plan, Air { ..air, allowance: 0 })
+      and needs_no_retuning(solution.plan)
+      and every cell: Cell { not can_be_served(solution.plan, cell) }
+  }
+
+  var solution = best_patched(scenario, Air { ..air, allowance: 0 }, is_trial: true)
+  if has_boxed_in_cell(solution.plan) { return none }
+  serve_dark_cells(edit solution.plan, solution.pattern.cells())
+  if needs_no_retuning(solution.plan) { solution } else { none }
+}
+
 // Returns the plan to print. It fails only if the pins break a rule.
 pub fn solve(scenario: Scenario, air: Air? = none) -> Solution {
   claim succeeds == pins_keep_rules(scenario)
   claim if succeeds {
-    is_plan_for(result.plan, scenario)
-      and is_ready(result, scenario)
-      and starts_from(result.plan, air)
+    is_plan_for(result.plan, scenario) and is_ready(result, scenario)
+  }
+
+  // The allowance is only set aside for a plan that has no need of it.
+  claim if succeeds and air is some(given) {
+    starts_from(result.plan, air)
+      or (starts_from(result.plan, Air { ..given, allowance: 0 })
+        and needs_no_retuning(result.plan))
   }
 
   claim if succeeds { repeats_a_saved_plan(result.plan, scenario, air) }
 
   claim if succeeds {
     every cell: Cell { not can_be_served(result.plan, cell) }
+  }
+
+  if air is some(given) and given.allowance > 0 {
+    if without_retuning(scenario, given) is some(solution) { return solution }
   }
 
   // Serving dark cells may leave more unmet, which mustn't sway the choice of lattice.

@@ -250,3 +250,15 @@ test "an allowance changes nothing if all demand is met without it, and nothing 
     expect saved_text(retuned.plan) == saved_text(without.plan)
   }
 }
+
+test "an allowance changes nothing if serving a dark cell leads to all demand being met" {
+  scenario = parse(
+    "channels 6\nreuse 3\ndemand 1 at 0,0 to 0,1\ndemand 1 at 1,2\ndemand 1 at 2,0 to 3,1\n"
+      + "demand 2 at 3,1\ndemand 1 at 3,2\ndemand 0 at 2,2\ndemand 0 at 1,0 to 1,1\ndemand 0 at 0,2"
+  )
+  channels = parse_air("0,0 5\n0,1 1 2\n1,2 2\n2,1 4\n2,2 2\n")
+  expect best_patched(scenario, Air { channels }).plan.total_unmet() > 0
+  without = solve(scenario, Air { channels })
+  expect without.plan.total_unmet() == 0
+  expect report(solve(scenario, Air { channels, allowance: 2 }), :list) == report(without, :list)
+}

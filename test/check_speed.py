@@ -144,4 +144,9 @@ short = square(4, 2, side=200)
 bans = "".join(f"forbid 1-2 at {q},{r}\n" for q in range(1, 200, 3) for r in range(1, 200, 2))
 check_replan("dark cells among held ones", short, short + bans + "hold 0,0 radius 1000000000")
 
+# Without --retune, one cell would stay dark here, and a lattice with a vast shortage would be tried.
+Path("air").write_text("-50,0 1\n")
+boxed_in = wide + "demand 1 at -50,0 to -50,1\nforbid 2-1000 at -50,1\n"
+check("a cell that needs a retune", boxed_in, seconds(boxed_in), "--from", "air", "--retune", "1")
+
 assert not too_slow, too_slow
