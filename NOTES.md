@@ -1,10 +1,9 @@
 # Notes
 
 ## Open questions
-1. May a held cell give up an on-air channel to a dark neighbor? The ticket says that a held cell keeps
-   its on-air channels, but rule 7 lets only a pin, or a cell's last channel, keep a neighbor dark. For
-   now rule 7 wins, as a last resort: if the dark cell can take nothing else, the held cell's channel is
-   listed as `given up`. A `pin` prevents that. If a hold should too, rule 7 has to change.
+1. May a re-plan that needs `--retune` ever take more than twice as long as a single pass? Rule 18 needs
+   the plan without `--retune`, which can be far slower to make if it meets a shortage. That try stops
+   early when one cell plainly can't be satisfied. In other cases rule 18 wins over the time.
 
 ## Rules that must always hold
 1. Two cells closer than the reuse distance never share a channel, measured in exact hexagonal steps.

@@ -80,7 +80,7 @@ to R leads down. A `#` starts a comment.
 | `demand 2 at AREA` | These cells are on the map, and need 2 channels each. A later line replaces an earlier demand. At least one is required. |
 | `forbid 2 5-7 at AREA` | These cells can't use channels 2, 5, 6 or 7. |
 | `pin 4 9 at 0,0` | This cell keeps channels 4 and 9, which count toward its demand. |
-| `hold AREA` | With `--from`, these cells aren't retuned to suit their neighbors. Without it, the line is only checked. |
+| `hold AREA` | With `--from`, `--retune` never moves these cells' on-air channels. They still yield to a pin, and as a last resort to a cell that has no channel. Without `--from`, the line is only checked. |
 | `lattice 2,1 -1,3` | The pattern repeats along these vectors. Without this line, the command finds them. |
 
 An AREA is one cell (`0,0`), all cells within some steps of one (`0,0 radius 4`), or all whose Q and
@@ -89,6 +89,7 @@ R lie between two corners' (`0,0 to 5,2`).
 A map has at most 2,000,000 cells, and the first `demand` line that would bring it above that is a
 mistake. A cell counts once, however many lines cover it, and counts even if its demand is 0. A
 `forbid` or a `hold` adds no cells, so its area may be of any size, but it has to cover a cell of the map.
+No area may reach a coordinate beyond 1,000,000,000.
 
 ## How it plans
 
@@ -106,10 +107,15 @@ mistake. A cell counts once, however many lines cover it, and counts even if its
    that frees is patched in as in step 3, and this goes on until no dark cell can take a channel.
 
 With 24 channels, 10,000 cells take about 0.1 s, and a million take about 20 s
-and 1 GB. A shortage all over the map takes 5 to 20 times as long, and then the time also grows in step
-with the channels. Serving dark cells all over the map about doubles it. If bans are laid out so that
-each dark cell can only be served after the one before, the time grows with the square of that chain:
-12,000 cells in such a row take 15 s.
+and 1 GB. A shortage all over the map often takes 5 to 20 times as long, and can be far slower:
+
+- `channels 24 / reuse 4 / demand 2 at 1,1 to 500,500` took 1 s, and 95 s with `lattice 5,0 0,6`, which
+  causes a shortage.
+- It's worse with many channels. `reuse 30 / demand 2 at 1,1 to 160,160` took 0.1 s with 1,400 channels,
+  and 30 s with 700.
+- Serving dark cells all over the map about doubles the time. If bans are laid out so that each dark
+  cell can only be served after the one before, it grows with that chain's length times the map's size.
+  A row of 12,000 such cells takes 15 s, and a chain of 100 adds 12 s on a map of 500,000.
 
 Pinning cells to what they were given takes at most about twice as long, however many channels that
 pins. The exception is a great many pinned cells that are mixed in among unpinned ones, at a long reuse
@@ -163,7 +169,9 @@ cell  demand  assigned  unmet  channels
 standard input isn't checked, so `hexplan --save coast.txt < coast.txt` does overwrite it.
 
 In a `--from` file, comments, blank lines, cells and channel numbers are as in a scenario. Order and
-repeats don't matter, and a cell may list no channels. With `--from`, it plans like this:
+repeats don't matter, and a cell may list no channels. Nothing marks the file's end, so one that was
+cut short is believed: cells whose lines were lost are planned as new, and `0,0 12` cut to `0,0 1` means
+channel 1. With `--from`, it plans like this:
 
 1. The pins go in first.
 2. On-air channels are kept, cell by cell in `--list` order, lowest first. Held cells have their turns
@@ -186,11 +194,16 @@ If the re-plan without `--retune` meets all demand and lists nothing as `given u
 saves just that plan. Otherwise the allowance may be spent even where it gains nothing.
 
 A channel that leaves a cell and comes back isn't listed, and one that leaves twice shows its last reason.
+A cell that's listed only as `moved` may end with fewer channels, if a dark cell took the one it moved to.
 
 A line such as `hold 0,0 radius 2` makes the map's cells in that area *held*, as for a hospital or a
 gateway. There may be many such lines, anywhere, and they may overlap. A held cell that's short still
 gains channels, and those may be moved like any others. Held cells have no mark in the output or the
-saved file. A hold is weaker than a pin: it doesn't stop the drops of step 2, or keep a neighbor dark.
+saved file.
+
+A hold is weaker than a pin, and a held cell can lose every channel that it had on the air. It doesn't
+stop the drops of step 2, so it yields to a pin that's too close. As a last resort it yields to a dark
+cell too, even where a larger `--retune` would have spared it. A `pin` prevents that.
 
 Re-planning takes about as long as planning afresh: 13 s and 1.6 GB against 12 s and 1.5 GB, to plan and
 save 2,000,000 cells. But what's kept can itself cause a shortage that a fresh plan wouldn't have, and
@@ -275,7 +288,7 @@ Only tested:
 - That no move is left that would win a channel, among those that cost nothing or with an ample allowance.
   With a tight one, only a few examples are tested.
 - That new cells continue the pattern, and enlarging an even map with enough channels leaves nothing unmet.
-- The exit codes, including 102.
+- The exit codes, including 102, and that a repeated option is refused.
 - Reading each line and acting on it, and printing and drawing the plan. test/check_output.py draws
   240 scenarios with every kind of line, and checks the output against the rules, with none of the
   program's code. That includes the pattern, the marks and the unused channels. It also checks that
@@ -286,10 +299,9 @@ Only tested:
   none while another has two, one of which it could use. Channels with high numbers are dealt too.
 - That serving dark cells leaves the lattice and the pattern as they were.
 - Speed. test/check_speed.py checks that many bans, many pins, uneven demand or many dark cells cost
-  little extra time, and times re-plans too.
-  test/check_size.sh plans and re-plans a map of exactly 2,000,000 cells,
-  and has one more refused. Vast areas are tested too. That refusing one takes no more time or memory
-  than reading the largest map was measured by hand.
+  little extra time, and times re-plans too. test/check_size.sh plans and re-plans a map of exactly
+  2,000,000 cells, and has one more refused. Vast areas are tested too. That refusing one takes no more
+  time or memory than reading the largest map was measured by hand.
 - That the lattices keep the reuse distance, and that the first has the fewest groups possible. A
   mistake there could make a worse plan, but not one that breaks a rule above.
 - That the steps other than patching and serving dark cells end, and don't panic.

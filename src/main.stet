@@ -19,15 +19,19 @@ import ./scenario { Air, Mistake }
 //   demand 2 at -1,0 to 1,2     a later line replaces an earlier demand
 //   forbid 2 5-7 at 3,0         this cell can't use these
 //   pin 4 at 0,0                this cell has to have this one
-//   hold 0,0 radius 2           with --from, don't retune these cells
+//   hold 0,0 radius 2           with --from, spare these cells, and never move them for --retune
 //   lattice 2,1 -1,3            repeat along these vectors (optional)
+//
+// A hold yields to a pin, and as a last resort to a cell that has no channel, even where a larger
+// --retune would have spared it. A pin prevents that. The --from file is believed, even if it was
+// cut short. A shortage of channels can make planning take 100 times as long, or more.
 data Options {
   file: cli.FileOrDash?,
   list: Bool,          // show the map as a table, with a line for each cell
   width: Width = 100,  // cut the drawing into strips of at most N characters
   from: cli.File?,     // re-plan from the plan on the air, which was saved in FILE
   retune: Count?,      // with --from, move at most N on-air channels to make room (0 by default)
-  save: cli.File?,     // write the plan to FILE before printing it
+  save: cli.File?,     // write the plan to FILE, which can't be the scenario, before printing it
 } where retune is none or from is not none, "--retune needs --from"
 
 type Width = Int where it >= 1

@@ -769,9 +769,10 @@ test "a hold that's wrong is refused by its line number, with or without --from"
   })
 }
 
-test "the help shows a hold line" with scenarios {
+test "the help shows a hold line, and says what a hold yields to" with scenarios {
   with_tool(() => {
     expect run_command("--help").stdout.contains("hold 0,0 radius 2")
+    expect run_command("--help").stdout.contains("A hold yields to a pin, and as a last resort")
   })
 }
 
