@@ -1,12 +1,11 @@
 import ./parse { parse, parse_air }
-import ./scenario { Air }
 
 const cell = Cell { q: 0, r: 0 }
 
 // The cell keeps channel 1, and has no room for channel 2.
 fn on_air() -> Plan {
   var plan = Plan(parse("channels 2\nreuse 2\ndemand 1 at 0,0"))
-  plan.keep_all(Air { channels: parse_air("0,0 1 2"), allowance: 2 })
+  plan.keep_all(parse_air("0,0 1 2"), allowance: 2)
   plan
 }
 

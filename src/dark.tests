@@ -1,7 +1,7 @@
 import ./drawn { Few, Spot, distance }
 import ./parse { parse, parse_air }
 import ./patch { patch }
-import ./scenario { Air, Scenario }
+import ./scenario { Scenario }
 
 const middle = Cell { q: 0, r: 0 }
 
@@ -61,7 +61,7 @@ test "the search ends at a free channel, however many there are" {
 // Returns each cell's channels once the air is kept and the dark cells are served.
 fn served_from(lines: Str, air: Str) -> List<List<Channel>> {
   var plan = Plan(parse("reuse 2\n{lines}"))
-  plan.keep_all(Air { channels: parse_air(air) })
+  plan.keep_all(parse_air(air))
   cells = plan.scenario.needs.keys()
   serve_dark_cells(edit plan, cells)
   cells.map(cell => plan.channels(cell).sorted())
@@ -146,7 +146,7 @@ test "each cell's turn agrees with a slow model" (
   // The busy cells take all that they can, which leaves many others dark.
   var plan = Plan(parse(text))
   air = on_air.map(((spot, below)) => "{spot.cell()} {below + 1} {below + 2}\n").join("")
-  plan.keep_all(Air { channels: parse_air(air) })
+  plan.keep_all(parse_air(air))
   for spot in busy { patch(edit plan, [spot.cell()]) }
   for cell in plan.scenario.needs.keys() { expect_model_turn(edit plan, cell, may_take_held) }
 }
@@ -167,7 +167,7 @@ test "a turn agrees with the model, whatever the neighbors had on the air or hav
   }
 
   var plan = Plan(parse(text))
-  plan.keep_all(Air { channels: parse_air(air) })
+  plan.keep_all(parse_air(air))
   patch(edit plan, ring)
   expect_model_turn(edit plan, middle, may_take_held)
 }

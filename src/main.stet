@@ -56,9 +56,9 @@ fn read_input(file: cli.FileOrDash?) -> List<u8> {
   reader.read_all()
 }
 
-fn read_air(file: cli.File, allowance: Count) -> Air {
+fn read_air(file: cli.File) -> Air {
   reader = io.reader(file.path())
-  Air { channels: parse_air(reader.read_all()), allowance }
+  parse_air(reader.read_all())
 }
 
 fn main() -> u8 {
@@ -77,7 +77,7 @@ fn main() -> u8 {
   text = input.utf8() else return complain(1, "the scenario isn't UTF-8 text")
   var air: Air? = none
   if options.from is some(file) {
-    air = read_air(file, options.retune else 0) catch e {
+    air = read_air(file) catch e {
       return match e {
         io.Error(error) => complain(2, "{error}")
         Mistake(mistake) => complain(1, "{file.text()}: {mistake.describe()}")
@@ -85,7 +85,7 @@ fn main() -> u8 {
     }
   }
 
-  solution = planner.solve(parse(text), air) catch mistake {
+  solution = planner.solve(parse(text), air, options.retune else 0) catch mistake {
     return complain(1, mistake.describe())
   }
 

@@ -2,7 +2,7 @@
 import ./channels { Channel, Span, is_in }
 import ./hex { Area, Cell, Coordinate, Count, Positive, max_number }
 import ./lattice { Lattice, of_vectors }
-import ./scenario { Mistake, Need, Pin, Scenario }
+import ./scenario { Air, Mistake, Need, Pin, Scenario }
 
 const max_cells = 2_000_000
 
@@ -360,7 +360,7 @@ pub fn parse(text: Str) -> Scenario {
 
 // Reads a saved plan, and returns each cell with each of its channels. It takes bytes, so that it
 // can name a line that isn't text.
-pub fn parse_air(file: [u8]) -> Set<(Cell, Channel)> {
+pub fn parse_air(file: [u8]) -> Air {
   var air = Set<(Cell, Channel)>()
   for index, bytes in (file.strip_prefix("\u{feff}") else file).lines() {
     line_number = index + 1

@@ -1,6 +1,5 @@
 import ./parse { parse, parse_air }
 import ./hex { Count }
-import ./scenario { Air }
 
 const left = Cell { q: -1, r: 0 }
 const middle = Cell { q: 0, r: 0 }
@@ -35,7 +34,7 @@ test "nobody moves if one of them can't" {
 fn patched_within(allowance: Count, air: Str, more_lines: Str = "") -> List<List<Channel>> {
   text = "channels 2\nreuse 2\ndemand 1 at -1,0 to 1,0\nforbid 2 at 0,0\n{more_lines}"
   var plan = Plan(parse(text))
-  plan.keep_all(Air { channels: parse_air(air), allowance })
+  plan.keep_all(parse_air(air), allowance)
   plan.assign(left, 1)
   plan.assign(right, 1)
   patch(edit plan, [left, middle, right])
@@ -73,7 +72,7 @@ test "in a re-plan, a win makes room for a cell three neighbors away" {
   }
 
   var plan = Plan(parse(text))
-  plan.keep_all(Air { channels: parse_air("{row[1]} 2\n{row[2]} 1"), allowance: 2 })
+  plan.keep_all(parse_air("{row[1]} 2\n{row[2]} 1"), allowance: 2)
   patch(edit plan, row.reversed())
   expect row.map(cell => copy plan.channels(cell)) == [[2], [3], [2], [1]]
 }

@@ -12,11 +12,11 @@ pub type Plan {
   pub readonly pinned: Set<(Cell, Channel)> = Set(),
 
   // What was on the air, and what became of it. A plan that's made afresh has none of this.
-  pub readonly air: Set<(Cell, Channel)> = Set(),
+  pub readonly air: Air = Set(),
   pub readonly not_kept: Map<(Cell, Channel), Refusal> = Map(),
   pub readonly released: Map<(Cell, Channel), Release> = Map(),  // This has the last reason.
   pub readonly moved: Set<(Cell, Channel)> = Set(),  // These count, even if they came back.
-  pub readonly allowance: Count = 0,
+  pub readonly allowance: Count = 0,  // This many on-air channels may be moved to make room.
 }
   // Two cells closer than the reuse distance never share a channel.
   claim every a: Cell, b: Cell, channel: Channel {
@@ -301,12 +301,10 @@ spec fn Plan.held_went_first(self, before: Plan) -> Bool {
 }
 
 // Keeps what it can of the air, cell by cell and lowest channel first. The held cells go first.
-pub fn Plan.keep_all(edit self, air: Air) {
+pub fn Plan.keep_all(edit self, air: Air, allowance: Count = 0) {
   proved require @has_no_air()
-  claim @allowance == air.allowance
-  claim every cell: Cell, channel: Channel {
-    @air.has((cell, channel)) == air.channels.has((cell, channel))
-  }
+  claim @allowance == allowance
+  claim every cell: Cell, channel: Channel { @air.has((cell, channel)) == air.has((cell, channel)) }
 
   claim every cell: Cell, channel: Channel {
     @holds(cell, channel)
@@ -317,13 +315,13 @@ pub fn Plan.keep_all(edit self, air: Air) {
   claim @drops_have_cause()
   claim @held_went_first(old self)
 
-  @allowance = air.allowance
-  @air.reserve(air.channels.size)
-  in_order = air.channels.keys().sorted()
+  @allowance = allowance
+  @air.reserve(air.size)
+  in_order = air.keys().sorted()
   first = in_order.filter(((cell, _)) => @scenario.held.has(cell))
   spec held_count = first.size
   pairs = first + in_order.filter(((cell, _)) => not @scenario.held.has(cell))
-  prove every pair: (Cell, Channel) { in_order.has(pair) == air.channels.has(pair) }
+  prove every pair: (Cell, Channel) { in_order.has(pair) == air.has(pair) }
   prove every pair: (Cell, Channel) { pairs.has(pair) == in_order.has(pair) }
   prove every index, pair in pairs { @scenario.held.has(pair.0) == (index < held_count) }
   for done, pair in pairs {

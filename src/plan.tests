@@ -73,7 +73,7 @@ test "pins that break a rule are refused" {
 
 fn kept(lines: Str, air: Str) -> Plan {
   var plan = Plan(parse(setting + lines))
-  plan.keep_all(Air { channels: parse_air(air), allowance: 2 })
+  plan.keep_all(parse_air(air), allowance: 2)
   plan
 }
 

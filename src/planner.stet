@@ -2,7 +2,7 @@
 // then patches, and last the cells that still have no channel.
 import ./channels { Channel }
 import ./dark { can_be_served, serve_dark_cells }
-import ./hex { Cell }
+import ./hex { Cell, Count }
 import ./lattice { Lattice, candidates }
 import ./patch { is_frozen, patch }
 import ./pattern { Pattern, fit }
@@ -34,21 +34,20 @@ spec fn has_pins_of(plan: Plan, scenario: Scenario) -> Bool {
 }
 
 // The plan knows just what was on the air, and the allowance that was given.
-spec fn starts_from(plan: Plan, air: Air?) -> Bool {
+spec fn starts_from(plan: Plan, air: Air?, allowance: Count) -> Bool {
   if air is some(given) {
-    plan.allowance == given.allowance and every cell: Cell, channel: Channel {
-      plan.air.has((cell, channel)) == given.channels.has((cell, channel))
+    plan.allowance == allowance and every cell: Cell, channel: Channel {
+      plan.air.has((cell, channel)) == given.has((cell, channel))
     }
   }
 }
 
-// The air is an earlier plan for the same scenario, with no allowance. Of that plan, this asks only
-// what `solve` claims of its own.
+// The air is an earlier plan for the same scenario. Of that plan, this asks only what `solve`
+// claims of its own.
 spec fn is_saved_from(air: Air?, earlier: Plan, scenario: Scenario) -> Bool {
   air is some(given)
-    and given.allowance == 0
     and (every cell: Cell, channel: Channel {
-      given.channels.has((cell, channel)) == earlier.holds(cell, channel)
+      given.has((cell, channel)) == earlier.holds(cell, channel)
     })
     and is_plan_for(earlier, scenario)
     and has_pins_of(earlier, scenario)
@@ -96,22 +95,24 @@ proof fn the_same_channels_leave_the_same_work(plan: Plan, earlier: Plan) {
   }
 }
 
-fn solve_with(scenario: Scenario, air: Air?, lattice: Lattice) -> Solution {
+fn solve_with(scenario: Scenario, air: Air?, allowance: Count, lattice: Lattice) -> Solution {
   claim succeeds == pins_keep_rules(scenario)
   claim if succeeds {
     is_plan_for(result.plan, scenario)
       and is_ready(result, scenario)
-      and starts_from(result.plan, air)
+      and starts_from(result.plan, air, allowance)
   }
 
-  claim if succeeds { repeats_a_saved_plan(result.plan, scenario, air) }
+  claim if succeeds and allowance == 0 { repeats_a_saved_plan(result.plan, scenario, air) }
 
   var plan = Plan(scenario), pattern = Pattern(lattice, scenario)
-  if air is some(given) { plan.keep_all(given) }
+  if air is some(given) { plan.keep_all(given, allowance) }
   prove every earlier: Plan {
-    if is_saved_from(air, earlier, scenario) { plan.has_same_channels(earlier) and is_frozen(plan) }
+    if allowance == 0 and is_saved_from(air, earlier, scenario) {
+      plan.has_same_channels(earlier) and is_frozen(plan)
+    }
   } by {
-    if is_saved_from(air, earlier, scenario) {
+    if allowance == 0 and is_saved_from(air, earlier, scenario) {
       a_valid_air_is_all_kept(plan, earlier)
       the_same_channels_leave_the_same_work(plan, earlier)
     }
@@ -148,15 +149,20 @@ fn has_boxed_in_cell(plan: Plan) -> Bool {
 
 // Returns the plan that leaves the least unmet, of those from each lattice. A trial is only of use
 // if it meets all demand, so it stops once it can't.
-fn best_patched(scenario: Scenario, air: Air?, is_trial: Bool = false) -> Solution {
+fn best_patched(
+  scenario: Scenario,
+  air: Air?,
+  allowance: Count,
+  is_trial: Bool = false,
+) -> Solution {
   claim succeeds == pins_keep_rules(scenario)
   claim if succeeds {
     is_plan_for(result.plan, scenario)
       and is_ready(result, scenario)
-      and starts_from(result.plan, air)
+      and starts_from(result.plan, air, allowance)
   }
 
-  claim if succeeds { repeats_a_saved_plan(result.plan, scenario, air) }
+  claim if succeeds and allowance == 0 { repeats_a_saved_plan(result.plan, scenario, air) }
 
   lattices: List<Lattice> = if scenario.lattice is some(given) {
     [given]
@@ -166,13 +172,13 @@ fn best_patched(scenario: Scenario, air: Air?, is_trial: Bool = false) -> Soluti
 
   // The lattice that fits the air best goes first. Another is only worth the time if it fits
   // perfectly, as all do with no air, or if more is unmet than there was on the air.
-  on_air = air?.channels.keys() else []
+  on_air = air?.keys() else []
   ranked = lattices.map(lattice => (lattice, fit(lattice, on_air))).sorted_by(pair => -pair.1)
-  var best = solve_with(scenario, air, ranked[0].0)
+  var best = solve_with(scenario, air, allowance, ranked[0].0)
   for (lattice, its_fit) in ranked[1..] {
     tolerated = if its_fit == on_air.size { 0 } else { on_air.size }
     if best.plan.total_unmet() <= tolerated or (is_trial and has_boxed_in_cell(best.plan)) { break }
-    other = solve_with(scenario, air, lattice)
+    other = solve_with(scenario, air, allowance, lattice)
     if other.plan.total_unmet() < best.plan.total_unmet() { best = other }
   }
 
@@ -190,49 +196,48 @@ fn without_retuning(scenario: Scenario, air: Air) -> Solution? {
   claim if succeeds and result is some(solution) {
     is_plan_for(solution.plan, scenario)
       and is_ready(solution, scenario)
-      and starts_from(solution.plan, Air { ..air, allowance: 0 })
+      and starts_from(solution.plan, air, 0)
       and needs_no_retuning(solution.plan)
       and every cell: Cell { not can_be_served(solution.plan, cell) }
   }
 
-  var solution = best_patched(scenario, Air { ..air, allowance: 0 }, is_trial: true)
+  var solution = best_patched(scenario, air, 0, is_trial: true)
   if has_boxed_in_cell(solution.plan) { return none }
   serve_dark_cells(edit solution.plan, solution.pattern.cells())
   if needs_no_retuning(solution.plan) { solution } else { none }
 }
 
 // Returns the plan to print. It fails only if the pins break a rule.
-pub fn solve(scenario: Scenario, air: Air? = none) -> Solution {
+pub fn solve(scenario: Scenario, air: Air? = none, allowance: Count = 0) -> Solution {
   claim succeeds == pins_keep_rules(scenario)
   claim if succeeds {
     is_plan_for(result.plan, scenario) and is_ready(result, scenario)
   }
 
   // The allowance is only set aside for a plan that has no need of it.
-  claim if succeeds and air is some(given) {
-    starts_from(result.plan, air)
-      or (starts_from(result.plan, Air { ..given, allowance: 0 })
-        and needs_no_retuning(result.plan))
+  claim if succeeds {
+    starts_from(result.plan, air, allowance)
+      or (starts_from(result.plan, air, 0) and needs_no_retuning(result.plan))
   }
 
-  claim if succeeds { repeats_a_saved_plan(result.plan, scenario, air) }
+  claim if succeeds and allowance == 0 { repeats_a_saved_plan(result.plan, scenario, air) }
 
   claim if succeeds {
     every cell: Cell { not can_be_served(result.plan, cell) }
   }
 
-  if air is some(given) and given.allowance > 0 {
+  if air is some(given) and allowance > 0 {
     if without_retuning(scenario, given) is some(solution) { return solution }
   }
 
   // Serving dark cells may leave more unmet, which mustn't sway the choice of lattice.
-  var solution = best_patched(scenario, air)
+  var solution = best_patched(scenario, air, allowance)
   prove every earlier: Plan {
-    if is_saved_from(air, earlier, scenario) {
+    if allowance == 0 and is_saved_from(air, earlier, scenario) {
       every cell: Cell { not can_be_served(solution.plan, cell) }
     }
   } by {
-    if is_saved_from(air, earlier, scenario) {
+    if allowance == 0 and is_saved_from(air, earlier, scenario) {
       the_same_channels_leave_the_same_work(solution.plan, earlier)
     }
   }

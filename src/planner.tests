@@ -53,7 +53,7 @@ test "serving dark cells keeps the pattern, darkens no cell and otherwise change
 ) {
   set_time_limit(120s)
   scenario = scenario_of(channel_count, reuse, statements)
-  before = best_patched(scenario, none)
+  before = best_patched(scenario, none, 0)
   after = solve(scenario)
   expect after.pattern == before.pattern
 
@@ -141,7 +141,7 @@ test "a lattice that's given is used, even if another would do better" {
 
 // Plans one scenario afresh, saves it, and re-plans another from that.
 fn replanned(before: Str, after: Str) -> Plan {
-  air = Air { channels: parse_air(saved_text(solve(parse(before)).plan)) }
+  air = parse_air(saved_text(solve(parse(before)).plan))
   solve(parse(after), air).plan
 }
 
@@ -210,8 +210,7 @@ test "with nothing on the air, the plan is the one that's made afresh" (
 ) {
   set_time_limit(120s)
   scenario = scenario_of(channel_count, reuse, statements)
-  expect saved_text(solve(scenario, Air { channels: Set() }).plan)
-    == saved_text(solve(scenario).plan)
+  expect saved_text(solve(scenario, Set()).plan) == saved_text(solve(scenario).plan)
 }
 
 test "holds change nothing in a plan that's made afresh" (
@@ -241,11 +240,11 @@ test "an allowance changes nothing if all demand is met without it, and nothing 
     if site.on_air > 0 { air += "{q},0 {site.on_air}\n" }
   }
 
-  without = solve(parse(text), Air { channels: parse_air(air) })
+  without = solve(parse(text), parse_air(air))
   printed = report(without, :list)
   if not printed.contains("Unmet demand: none") or printed.contains("given up") { return }
   for allowance in [1, 1_000_000_000] {
-    retuned = solve(parse(text), Air { channels: parse_air(air), allowance })
+    retuned = solve(parse(text), parse_air(air), allowance)
     expect report(retuned, :list) == printed
     expect saved_text(retuned.plan) == saved_text(without.plan)
   }
@@ -256,9 +255,9 @@ test "an allowance changes nothing if serving a dark cell leads to all demand be
     "channels 6\nreuse 3\ndemand 1 at 0,0 to 0,1\ndemand 1 at 1,2\ndemand 1 at 2,0 to 3,1\n"
       + "demand 2 at 3,1\ndemand 1 at 3,2\ndemand 0 at 2,2\ndemand 0 at 1,0 to 1,1\ndemand 0 at 0,2"
   )
-  channels = parse_air("0,0 5\n0,1 1 2\n1,2 2\n2,1 4\n2,2 2\n")
-  expect best_patched(scenario, Air { channels }).plan.total_unmet() > 0
-  without = solve(scenario, Air { channels })
+  air = parse_air("0,0 5\n0,1 1 2\n1,2 2\n2,1 4\n2,2 2\n")
+  expect best_patched(scenario, air, 0).plan.total_unmet() > 0
+  without = solve(scenario, air)
   expect without.plan.total_unmet() == 0
-  expect report(solve(scenario, Air { channels, allowance: 2 }), :list) == report(without, :list)
+  expect report(solve(scenario, air, allowance: 2), :list) == report(without, :list)
 }

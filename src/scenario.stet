@@ -17,10 +17,7 @@ pub data Scenario {
 }
 
 // The plan that's on the air, which may break any rule of today's scenario.
-pub data Air {
-  channels: Set<(Cell, Channel)>,
-  allowance: Count = 0,  // This many of them may be moved to make room.
-}
+pub type Air = Set<(Cell, Channel)>
 
 // Something that's wrong with a scenario. It has no line number if no one line is to blame.
 pub data Mistake { line_number: Int?, message: Text }
