@@ -1,5 +1,7 @@
 // Makes a plan for a scenario: the pins first, then what's on the air, then a repeating pattern,
 // then patches, and last the cells that still have no channel.
+part planner_specs
+
 import ./channels { Channel }
 import ./dark { can_be_served, serve_dark_cells }
 import ./hex { Cell, Count }
@@ -10,90 +12,6 @@ import ./plan { Plan, part_is_smaller, pins_keep_rules }
 import ./scenario { Air, Scenario }
 
 pub data Solution { pattern: Pattern, plan: Plan, is_replan: Bool }
-
-// The pins are kept, and no cell is short of a channel that it could take. Plan's own claims give
-// the other rules, once it's known to be a plan for this scenario.
-spec fn is_plan_for(plan: Plan, scenario: Scenario) -> Bool {
-  identical(plan.scenario, scenario)
-    and every pin in scenario.pins { plan.holds(pin.cell, pin.channel) }
-    and every cell, _ in scenario.needs { plan.is_filled(cell) }
-}
-
-// Serving dark cells relies on this: the pattern lists every cell, and the plan knows just the
-// scenario's pins.
-spec fn is_ready(solution: Solution, scenario: Scenario) -> Bool {
-  (every cell, _ in scenario.needs { solution.pattern.has(cell) })
-    and has_pins_of(solution.plan, scenario)
-}
-
-spec fn has_pins_of(plan: Plan, scenario: Scenario) -> Bool {
-  every cell: Cell, channel: Channel {
-    plan.pinned.has((cell, channel))
-      == any pin in scenario.pins { pin.cell == cell and pin.channel == channel }
-  }
-}
-
-// The plan knows just what was on the air, and the allowance that was given.
-spec fn starts_from(plan: Plan, air: Air?, allowance: Count) -> Bool {
-  if air is some(given) {
-    plan.allowance == allowance and every cell: Cell, channel: Channel {
-      plan.air.has((cell, channel)) == given.has((cell, channel))
-    }
-  }
-}
-
-// The air is an earlier plan for the same scenario. Of that plan, this asks only what `solve`
-// claims of its own.
-spec fn is_saved_from(air: Air?, earlier: Plan, scenario: Scenario) -> Bool {
-  air is some(given)
-    and (every cell: Cell, channel: Channel {
-      given.has((cell, channel)) == earlier.holds(cell, channel)
-    })
-    and is_plan_for(earlier, scenario)
-    and has_pins_of(earlier, scenario)
-    and every cell: Cell { not can_be_served(earlier, cell) }
-}
-
-spec fn repeats_a_saved_plan(plan: Plan, scenario: Scenario, air: Air?) -> Bool {
-  every earlier: Plan {
-    if is_saved_from(air, earlier, scenario) { plan.has_same_channels(earlier) }
-  }
-}
-
-proof fn a_valid_air_is_all_kept(kept: Plan, earlier: Plan) {
-  require identical(kept.scenario, earlier.scenario), kept.is_within(earlier)
-  require kept.drops_have_cause()
-  require every cell: Cell, channel: Channel {
-    if earlier.holds(cell, channel) {
-      kept.holds(cell, channel) or kept.not_kept.has((cell, channel))
-    }
-  }
-
-  claim kept.has_same_channels(earlier)
-
-  prove every cell: Cell, channel: Channel {
-    if earlier.holds(cell, channel) { kept.holds(cell, channel) }
-  } by {
-    part_is_smaller(kept, earlier, cell)
-  }
-}
-
-proof fn the_same_channels_leave_the_same_work(plan: Plan, earlier: Plan) {
-  require identical(plan.scenario, earlier.scenario), plan.has_same_channels(earlier)
-  require every pair: (Cell, Channel) { plan.pinned.has(pair) == earlier.pinned.has(pair) }
-  claim every cell: Cell {
-    if earlier.is_filled(cell) { plan.is_filled(cell) }
-  }
-
-  claim every cell: Cell {
-    if can_be_served(plan, cell) { can_be_served(earlier, cell) }
-  }
-
-  prove every cell: Cell { plan.channels(cell).size == earlier.channels(cell).size } by {
-    part_is_smaller(plan, earlier, cell)
-    part_is_smaller(earlier, plan, cell)
-  }
-}
 
 fn solve_with(scenario: Scenario, air: Air?, allowance: Count, lattice: Lattice) -> Solution {
   claim succeeds == pins_keep_rules(scenario)
