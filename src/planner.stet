@@ -1,5 +1,4 @@
-// Makes a plan for a scenario: the pins first, then what's on the air, then a repeating pattern,
-// then patches, and last the cells that still have no channel.
+// Makes a plan for a scenario, by the steps that README.md lists under "How it plans".
 part planner_specs
 
 import ./channels { Channel }
@@ -13,34 +12,124 @@ import ./scenario { Air, Scenario }
 
 pub data Solution { pattern: Pattern, plan: Plan, is_replan: Bool }
 
-fn solve_with(scenario: Scenario, air: Air?, allowance: Count, lattice: Lattice) -> Solution {
+// Returns the plan to print, which moves at most `allowance` on-air channels. It fails only if the
+// pins break a rule.
+pub fn solve(scenario: Scenario, air: Air? = none, allowance: Count = 0) -> Solution {
   claim succeeds == pins_keep_rules(scenario)
+  claim if succeeds { serves_all_it_can(result.plan) }
+
+  // The allowance is only set aside for a plan that has no need of it.
   claim if succeeds {
-    is_plan_for(result.plan, scenario)
-      and is_ready(result, scenario)
-      and starts_from(result.plan, air, allowance)
+    is_solution_for(result, scenario, air, allowance)
+      or (is_solution_for(result, scenario, air, 0) and needs_no_retuning(result.plan))
   }
 
-  claim if succeeds and allowance == 0 { repeats_a_saved_plan(result.plan, scenario, air) }
+  ranked = ranked_lattices(scenario, air)
+  if air is not none and allowance > 0 {
+    if without_retuning(scenario, air, ranked) is some(solution) { return solution }
+  }
+
+  var solution = lay_and_patch(scenario, air, allowance, ranked[0].lattice)
+  finish(edit solution, scenario, air, allowance, ranked[1..])
+  solution
+}
+
+// A lattice, which is only worth the time if the best plan so far has more unmet than `tolerated`.
+data Ranked { lattice: Lattice, tolerated: Int }
+
+// Returns the lattices to try, starting with the one that fits the air best. Another is worth
+// trying for any shortage if it fits perfectly, as all do with no air. Otherwise more has to be
+// unmet than there was on the air.
+fn ranked_lattices(scenario: Scenario, air: Air?) -> List<Ranked> {
+  lattices: List<Lattice> = if scenario.lattice is some(given) {
+    [given]
+  } else {
+    candidates(scenario.reuse)
+  }
+
+  on_air = air?.keys() else []
+  fits = lattices.map(lattice => (lattice, fit(lattice, on_air)))
+  fits.sorted_by(((_, its_fit)) => -its_fit).map(((lattice, its_fit)) => {
+    Ranked { lattice, tolerated: if its_fit == on_air.size { 0 } else { on_air.size } }
+  })
+}
+
+// Steps 1 to 4: puts in the pins, keeps the air, lays one lattice's pattern and patches it.
+fn lay_and_patch(scenario: Scenario, air: Air?, allowance: Count, lattice: Lattice) -> Solution {
+  claim succeeds == pins_keep_rules(scenario)
+  claim if succeeds { is_solution_for(result, scenario, air, allowance) }
 
   var plan = Plan(scenario), pattern = Pattern(lattice, scenario)
   if air is some(given) { plan.keep_all(given, allowance) }
-  prove every earlier: Plan {
-    if allowance == 0 and is_saved_from(air, earlier, scenario) {
-      plan.has_same_channels(earlier) and is_frozen(plan)
-    }
-  } by {
-    if allowance == 0 and is_saved_from(air, earlier, scenario) {
-      a_valid_air_is_all_kept(plan, earlier)
-      the_same_channels_leave_the_same_work(plan, earlier)
-    }
-  }
-
+  proof a_saved_plan_is_kept_and_frozen(plan, scenario, air)
   pattern.lay(edit plan)
 
   // The cells of a group don't get in each other's way, so in this order patches pack tightly too.
   patch(edit plan, pattern.cells())
   Solution { pattern, plan, is_replan: air is not none }
+}
+
+// Step 5: takes steps 1 to 4 with other lattices, and keeps the plan that leaves the least unmet.
+fn try_other_lattices(
+  edit best: Solution,
+  scenario: Scenario,
+  air: Air?,
+  allowance: Count,
+  others: [Ranked],
+) {
+  proved require pins_keep_rules(scenario) and is_solution_for(best, scenario, air, allowance)
+  claim succeeds and is_solution_for(best, scenario, air, allowance)
+
+  for other in others {
+    if best.plan.total_unmet() <= other.tolerated { break }
+    rival = lay_and_patch(scenario, air, allowance, other.lattice)
+    if rival.plan.total_unmet() < best.plan.total_unmet() { best = rival }
+  }
+}
+
+// Steps 5 and 6: settles on a lattice, and then serves the dark cells. That may leave more unmet,
+// which mustn't sway the choice of lattice.
+fn finish(
+  edit solution: Solution,
+  scenario: Scenario,
+  air: Air?,
+  allowance: Count,
+  others: [Ranked],
+) {
+  proved require pins_keep_rules(scenario) and is_solution_for(solution, scenario, air, allowance)
+  claim succeeds and is_solution_for(solution, scenario, air, allowance)
+  claim serves_all_it_can(solution.plan)
+
+  try_other_lattices(edit solution, scenario, air, allowance, others)
+  proof a_repeated_plan_has_nobody_to_serve(solution.plan, scenario, air)
+  serve_dark_cells(edit solution.plan, solution.pattern.cells())
+}
+
+// Tries a re-plan with no allowance, and returns it if it needs no retuning.
+fn without_retuning(scenario: Scenario, air: Air?, ranked: [Ranked]) -> Solution? {
+  claim succeeds == pins_keep_rules(scenario)
+  claim if succeeds and result is some(solution) {
+    is_solution_for(solution, scenario, air, 0)
+      and serves_all_it_can(solution.plan)
+      and needs_no_retuning(solution.plan)
+  }
+
+  var solution = lay_and_patch(scenario, air, 0, ranked[0].lattice)
+
+  // No other lattice would help such a cell, and one with a vast shortage is very slow to try.
+  if has_boxed_in_cell(solution.plan) { return none }
+  finish(edit solution, scenario, air, 0, ranked[1..])
+  if needs_no_retuning(solution.plan) { solution } else { none }
+}
+
+// All demand is met, and each on-air channel that was given up has come back.
+fn needs_no_retuning(plan: Plan) -> Bool {
+  plan.total_unmet() == 0 and plan.released.all((pair, _) => plan.is_user(pair.0, pair.1))
+}
+
+// If this is true, no lattice meets all demand while the on-air channels stay where they are.
+fn has_boxed_in_cell(plan: Plan) -> Bool {
+  plan.scenario.needs.any((cell, _) => plan.unmet(cell) > 0 and is_boxed_in(plan, cell))
 }
 
 // Says whether the pins and on-air channels around a cell leave it fewer channels than its demand.
@@ -58,108 +147,4 @@ fn is_boxed_in(plan: Plan, cell: Cell) -> Bool {
   }
 
   false
-}
-
-// If this is true, no lattice meets all demand while the on-air channels stay where they are.
-fn has_boxed_in_cell(plan: Plan) -> Bool {
-  plan.scenario.needs.any((cell, _) => plan.unmet(cell) > 0 and is_boxed_in(plan, cell))
-}
-
-// Returns the plan that leaves the least unmet, of those from each lattice. A trial is only of use
-// if it meets all demand, so it stops once it can't.
-fn best_patched(
-  scenario: Scenario,
-  air: Air?,
-  allowance: Count,
-  is_trial: Bool = false,
-) -> Solution {
-  claim succeeds == pins_keep_rules(scenario)
-  claim if succeeds {
-    is_plan_for(result.plan, scenario)
-      and is_ready(result, scenario)
-      and starts_from(result.plan, air, allowance)
-  }
-
-  claim if succeeds and allowance == 0 { repeats_a_saved_plan(result.plan, scenario, air) }
-
-  lattices: List<Lattice> = if scenario.lattice is some(given) {
-    [given]
-  } else {
-    candidates(scenario.reuse)
-  }
-
-  // The lattice that fits the air best goes first. Another is only worth the time if it fits
-  // perfectly, as all do with no air, or if more is unmet than there was on the air.
-  on_air = air?.keys() else []
-  ranked = lattices.map(lattice => (lattice, fit(lattice, on_air))).sorted_by(pair => -pair.1)
-  var best = solve_with(scenario, air, allowance, ranked[0].0)
-  for (lattice, its_fit) in ranked[1..] {
-    tolerated = if its_fit == on_air.size { 0 } else { on_air.size }
-    if best.plan.total_unmet() <= tolerated or (is_trial and has_boxed_in_cell(best.plan)) { break }
-    other = solve_with(scenario, air, allowance, lattice)
-    if other.plan.total_unmet() < best.plan.total_unmet() { best = other }
-  }
-
-  best
-}
-
-// All demand is met, and each on-air channel that was given up has come back.
-fn needs_no_retuning(plan: Plan) -> Bool {
-  plan.total_unmet() == 0 and plan.released.all((pair, _) => plan.is_user(pair.0, pair.1))
-}
-
-// Returns the re-plan that's made with no allowance, if it needs no retuning.
-fn without_retuning(scenario: Scenario, air: Air) -> Solution? {
-  claim succeeds == pins_keep_rules(scenario)
-  claim if succeeds and result is some(solution) {
-    is_plan_for(solution.plan, scenario)
-      and is_ready(solution, scenario)
-      and starts_from(solution.plan, air, 0)
-      and needs_no_retuning(solution.plan)
-      and every cell: Cell { not can_be_served(solution.plan, cell) }
-  }
-
-  var solution = best_patched(scenario, air, 0, is_trial: true)
-  if has_boxed_in_cell(solution.plan) { return none }
-  serve_dark_cells(edit solution.plan, solution.pattern.cells())
-  if needs_no_retuning(solution.plan) { solution } else { none }
-}
-
-// Returns the plan to print. It fails only if the pins break a rule.
-pub fn solve(scenario: Scenario, air: Air? = none, allowance: Count = 0) -> Solution {
-  claim succeeds == pins_keep_rules(scenario)
-  claim if succeeds {
-    is_plan_for(result.plan, scenario) and is_ready(result, scenario)
-  }
-
-  // The allowance is only set aside for a plan that has no need of it.
-  claim if succeeds {
-    starts_from(result.plan, air, allowance)
-      or (starts_from(result.plan, air, 0) and needs_no_retuning(result.plan))
-  }
-
-  claim if succeeds and allowance == 0 { repeats_a_saved_plan(result.plan, scenario, air) }
-
-  claim if succeeds {
-    every cell: Cell { not can_be_served(result.plan, cell) }
-  }
-
-  if air is some(given) and allowance > 0 {
-    if without_retuning(scenario, given) is some(solution) { return solution }
-  }
-
-  // Serving dark cells may leave more unmet, which mustn't sway the choice of lattice.
-  var solution = best_patched(scenario, air, allowance)
-  prove every earlier: Plan {
-    if allowance == 0 and is_saved_from(air, earlier, scenario) {
-      every cell: Cell { not can_be_served(solution.plan, cell) }
-    }
-  } by {
-    if allowance == 0 and is_saved_from(air, earlier, scenario) {
-      the_same_channels_leave_the_same_work(solution.plan, earlier)
-    }
-  }
-
-  serve_dark_cells(edit solution.plan, solution.pattern.cells())
-  solution
 }

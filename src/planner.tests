@@ -46,6 +46,14 @@ test "every rule holds, and no cell is short of a channel that it could take" (
   }
 }
 
+// Takes every step but the last, with no allowance.
+fn before_dark_cells(scenario: Scenario, air: Air? = none) -> Solution {
+  ranked = ranked_lattices(scenario, air)
+  var solution = lay_and_patch(scenario, air, 0, ranked[0].lattice)
+  try_other_lattices(edit solution, scenario, air, 0, ranked[1..])
+  solution
+}
+
 test "serving dark cells keeps the pattern, darkens no cell and otherwise changes nothing" (
   channel_count: SmallChannel,
   reuse: SmallReuse,
@@ -53,7 +61,7 @@ test "serving dark cells keeps the pattern, darkens no cell and otherwise change
 ) {
   set_time_limit(120s)
   scenario = scenario_of(channel_count, reuse, statements)
-  before = best_patched(scenario, none, 0)
+  before = before_dark_cells(scenario)
   after = solve(scenario)
   expect after.pattern == before.pattern
 
@@ -256,7 +264,7 @@ test "an allowance changes nothing if serving a dark cell leads to all demand be
       + "demand 2 at 3,1\ndemand 1 at 3,2\ndemand 0 at 2,2\ndemand 0 at 1,0 to 1,1\ndemand 0 at 0,2"
   )
   air = parse_air("0,0 5\n0,1 1 2\n1,2 2\n2,1 4\n2,2 2\n")
-  expect best_patched(scenario, air, 0).plan.total_unmet() > 0
+  expect before_dark_cells(scenario, air).plan.total_unmet() > 0
   without = solve(scenario, air)
   expect without.plan.total_unmet() == 0
   expect report(solve(scenario, air, allowance: 2), :list) == report(without, :list)

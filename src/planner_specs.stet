@@ -1,6 +1,24 @@
 // The words that the planner's claims use, and the lemmas that prove them. None of this runs.
 part of planner
 
+// What's true of a solution once it's patched, and stays true through the steps after that.
+spec fn is_solution_for(
+  solution: Solution,
+  scenario: Scenario,
+  air: Air?,
+  allowance: Count,
+) -> Bool {
+  is_plan_for(solution.plan, scenario)
+    and is_ready(solution, scenario)
+    and starts_from(solution.plan, air, allowance)
+    and if allowance == 0 { repeats_a_saved_plan(solution.plan, scenario, air) }
+}
+
+// No dark cell can take a channel.
+spec fn serves_all_it_can(plan: Plan) -> Bool {
+  every cell: Cell { not can_be_served(plan, cell) }
+}
+
 // The pins are kept, and no cell is short of a channel that it could take. Plan's own claims give
 // the other rules, once it's known to be a plan for this scenario.
 spec fn is_plan_for(plan: Plan, scenario: Scenario) -> Bool {
@@ -41,7 +59,7 @@ spec fn is_saved_from(air: Air?, earlier: Plan, scenario: Scenario) -> Bool {
     })
     and is_plan_for(earlier, scenario)
     and has_pins_of(earlier, scenario)
-    and every cell: Cell { not can_be_served(earlier, cell) }
+    and serves_all_it_can(earlier)
 }
 
 spec fn repeats_a_saved_plan(plan: Plan, scenario: Scenario, air: Air?) -> Bool {
@@ -82,5 +100,40 @@ proof fn the_same_channels_leave_the_same_work(plan: Plan, earlier: Plan) {
   prove every cell: Cell { plan.channels(cell).size == earlier.channels(cell).size } by {
     part_is_smaller(plan, earlier, cell)
     part_is_smaller(earlier, plan, cell)
+  }
+}
+
+// `kept` has just the pins and what was kept of the air.
+proof fn a_saved_plan_is_kept_and_frozen(kept: Plan, scenario: Scenario, air: Air?) {
+  require identical(kept.scenario, scenario), has_pins_of(kept, scenario)
+  require kept.drops_have_cause(), kept.moved.is_empty()
+  require every cell: Cell, channel: Channel {
+    pair = (cell, channel)
+    kept.holds(cell, channel)
+      == (kept.pinned.has(pair) or (kept.air.has(pair) and not kept.not_kept.has(pair)))
+  }
+
+  claim every earlier: Plan {
+    if starts_from(kept, air, 0) and is_saved_from(air, earlier, scenario) {
+      kept.has_same_channels(earlier) and is_frozen(kept)
+    }
+  } by {
+    if starts_from(kept, air, 0) and is_saved_from(air, earlier, scenario) {
+      a_valid_air_is_all_kept(kept, earlier)
+      the_same_channels_leave_the_same_work(kept, earlier)
+    }
+  }
+}
+
+proof fn a_repeated_plan_has_nobody_to_serve(plan: Plan, scenario: Scenario, air: Air?) {
+  require is_plan_for(plan, scenario), has_pins_of(plan, scenario)
+  claim every earlier: Plan {
+    if is_saved_from(air, earlier, scenario) and plan.has_same_channels(earlier) {
+      serves_all_it_can(plan)
+    }
+  } by {
+    if is_saved_from(air, earlier, scenario) and plan.has_same_channels(earlier) {
+      the_same_channels_leave_the_same_work(plan, earlier)
+    }
   }
 }
