@@ -25,31 +25,45 @@ spec fn can_take(plan: Plan, cell: Cell, channel: Channel) -> Bool {
     }
 }
 
-pub spec fn can_be_served(plan: Plan, cell: Cell) -> Bool {
-  is_dark(plan, cell) and any channel: Channel { can_take(plan, cell, channel) }
+// The channels that a dark cell is to leave with its neighbors: none in particular, those that held
+// cells had on the air, or all that were on the air.
+pub type Spared = nothing | held | on_air
+
+spec fn is_spared(plan: Plan, cell: Cell, channel: Channel, spared: Spared) -> Bool {
+  match spared {
+    :nothing => false
+    :held => plan.is_held(cell, channel)
+    :on_air => plan.air.has((cell, channel))
+  }
 }
 
-// Says whether no held cell would lose an on-air channel if this cell took it.
-spec fn spares_held(plan: Plan, cell: Cell, channel: Channel) -> Bool {
+// Says whether no cell would lose a spared channel if this cell took this one.
+spec fn spares(plan: Plan, cell: Cell, channel: Channel, spared: Spared) -> Bool {
   every other: Cell {
     if plan.holds(other, channel) and steps(cell, other) < plan.scenario.reuse {
-      not plan.is_held(other, channel)
+      not is_spared(plan, other, channel, spared)
     }
   }
 }
 
-spec fn can_be_served_in_round(plan: Plan, cell: Cell, may_take_held: Bool) -> Bool {
+pub spec fn can_be_served(plan: Plan, cell: Cell, spared: Spared) -> Bool {
   is_dark(plan, cell) and any channel: Channel {
-    can_take(plan, cell, channel) and (may_take_held or spares_held(plan, cell, channel))
+    can_take(plan, cell, channel) and spares(plan, cell, channel, spared)
   }
 }
 
-// Returns how many of these cells would lose a held channel, how many would lose one that they had
-// on the air, and how many there are in all.
-fn cost_of(plan: Plan, givers: [Cell], channel: Channel) -> (Int, Int, Int) {
-  held = givers.count(giver => plan.is_held(giver, channel))
-  on_air = givers.count(giver => plan.air.has((giver, channel)))
-  (held, on_air, givers.size)
+spec fn keeps(before: Plan, after: Plan, spared: Spared) -> Bool {
+  every cell: Cell, channel: Channel {
+    if is_spared(before, cell, channel, spared) and before.holds(cell, channel) {
+      after.holds(cell, channel)
+    }
+  }
+}
+
+spec fn darkens_nobody(before: Plan, after: Plan) -> Bool {
+  every cell: Cell {
+    if is_dark(after, cell) { is_dark(before, cell) }
+  }
 }
 
 // The one channel costs less than the other, or as much, and it's no higher.
@@ -65,101 +79,115 @@ spec fn is_preferred(plan: Plan, cell: Cell, one: Channel, other: Channel) -> Bo
   givers.size < other_givers.size or (givers.size == other_givers.size and one <= other)
 }
 
-spec fn darkens_nobody(before: Plan, after: Plan) -> Bool {
-  every cell: Cell {
-    if is_dark(after, cell) { is_dark(before, cell) }
+// How many cells must give up a channel for a dark cell to take it. Costs are compared field by
+// field, so the order of the fields is the order of preference.
+data Cost {
+  held: Int,    // the held cells that had it on the air
+  on_air: Int,  // the cells that had it on the air
+  in_all: Int,
+}
+
+Cost is Ordered
+
+fn cost_of(plan: Plan, givers: [Cell], channel: Channel) -> Cost {
+  Cost {
+    held: givers.count(giver => plan.is_held(giver, channel)),
+    on_air: givers.count(giver => plan.air.has((giver, channel))),
+    in_all: givers.size,
   }
 }
 
-// Says whether no cell would lose an on-air channel if this cell took it.
-spec fn spares_air(plan: Plan, cell: Cell, channel: Channel) -> Bool {
-  every other: Cell {
-    if plan.holds(other, channel) and steps(cell, other) < plan.scenario.reuse {
-      not plan.air.has((other, channel))
-    }
+fn Cost.takes_any(self, spared: Spared) -> Bool {
+  match spared {
+    :nothing => false
+    :held => @held > 0
+    :on_air => @on_air > 0
   }
+}
+
+proof fn the_cost_shows_what_is_spared(plan: Plan, cell: Cell, channel: Channel) {
+  require plan.blockers(cell, channel) returns _
+
+  spec cost = cost_of(plan, plan.blockers(cell, channel), channel)
+  claim every spared: Spared {
+    cost.takes_any(spared) == not spares(plan, cell, channel, spared)
+  }
+
+  prove (cost.held == 0) == spares(plan, cell, channel, :held)
+  prove (cost.on_air == 0) == spares(plan, cell, channel, :on_air)
 }
 
 proof fn preferring_spares_as_much(plan: Plan, cell: Cell, one: Channel, other: Channel) {
   require plan.blockers(cell, one) returns _, is_preferred(plan, cell, one, other)
-  claim if spares_held(plan, cell, other) { spares_held(plan, cell, one) }
-  claim if spares_air(plan, cell, other) { spares_air(plan, cell, one) }
+  claim every spared: Spared {
+    if spares(plan, cell, other, spared) { spares(plan, cell, one, spared) }
+  }
 
-  prove if spares_held(plan, cell, other) {
+  prove if spares(plan, cell, other, :held) {
     plan.blockers(cell, other).count(giver => plan.is_held(giver, other)) == 0
   }
 
-  prove if spares_air(plan, cell, other) {
+  prove if spares(plan, cell, other, :on_air) {
     plan.blockers(cell, other).count(giver => plan.air.has((giver, other))) == 0
   }
 }
 
-spec fn keeps_air(before: Plan, after: Plan) -> Bool {
-  every cell: Cell, channel: Channel {
-    if before.air.has((cell, channel)) and before.holds(cell, channel) {
-      after.holds(cell, channel)
-    }
-  }
-}
+data Choice { channel: Channel, cost: Cost }
 
-spec fn keeps_held(before: Plan, after: Plan) -> Bool {
-  every cell: Cell, channel: Channel {
-    if before.is_held(cell, channel) and before.holds(cell, channel) { after.holds(cell, channel) }
-  }
-}
-
-fn can_spare(plan: Plan, cell: Cell, channel: Channel) -> Bool {
+fn can_give_up(plan: Plan, cell: Cell, channel: Channel) -> Bool {
   plan.channels(cell).size > 1 and not plan.pinned.has((cell, channel))
 }
 
 // Returns the channel that costs the least to give to a dark cell, and the lowest among equals, if
 // it can take any.
-fn channel_to_take(plan: Plan, cell: Cell) -> Channel? {
+fn cheapest_choice(plan: Plan, cell: Cell) -> Choice? {
   proved require plan.scenario.needs.has(cell)
-  claim if result is some(found) { can_take(plan, cell, found) }
+  claim if result is some(found) {
+    can_take(plan, cell, found.channel)
+      and plan.blockers(cell, found.channel) returns _
+      and found.cost == cost_of(plan, plan.blockers(cell, found.channel), found.channel)
+  }
+
   claim every other: Channel {
     if can_take(plan, cell, other) {
-      result is some(found) and is_preferred(plan, cell, found, other)
+      result is some(found) and is_preferred(plan, cell, found.channel, other)
     }
   }
 
   forbidden = plan.scenario.needs[cell].forbidden
-  var best: Channel? = none, least = (0, 0, 0), channel = forbidden.first_outside(1)
+  var best: Choice? = none, channel = forbidden.first_outside(1)
   while channel <= plan.scenario.channel_count {
     decreases max_number - channel
     invariant channel >= 1 and not is_in(channel, forbidden.spans)
     invariant if best is some(found) {
-      found < channel
-        and can_take(plan, cell, found)
-        and least == cost_of(plan, plan.blockers(cell, found), found)
-        and least.2 > 0
+      found.channel < channel
+        and can_take(plan, cell, found.channel)
+        and plan.blockers(cell, found.channel) returns _
+        and found.cost == cost_of(plan, plan.blockers(cell, found.channel), found.channel)
+        and found.cost.in_all > 0
     }
 
     invariant every other: Channel {
       if other < channel and can_take(plan, cell, other) {
-        best is some(found) and is_preferred(plan, cell, found, other)
+        best is some(found) and is_preferred(plan, cell, found.channel, other)
       }
     }
 
     givers = plan.blockers(cell, channel)
+    choice = Choice { channel, cost: cost_of(plan, givers, channel) }
 
     // Nothing beats a free channel, and there may be a billion more after it.
-    if givers.is_empty() { return channel }
-    cost = cost_of(plan, givers, channel)
-    is_better = best is none or cost < least
+    if givers.is_empty() { return choice }
+    is_better = if best is some(found) { choice.cost < found.cost } else { true }
     prove if best is some(found) {
       if is_better {
-        is_preferred(plan, cell, channel, found)
+        is_preferred(plan, cell, channel, found.channel)
       } else {
-        is_preferred(plan, cell, found, channel)
+        is_preferred(plan, cell, found.channel, channel)
       }
     }
 
-    if is_better and givers.all(giver => can_spare(plan, giver, channel)) {
-      best = channel
-      least = cost
-    }
-
+    if is_better and givers.all(giver => can_give_up(plan, giver, channel)) { best = choice }
     channel = forbidden.first_outside(channel + 1)
   }
 
@@ -199,9 +227,10 @@ fn hand_over(edit plan: Plan, cell: Cell, channel: Channel) {
   if not plan.assign(cell, channel) { panic("a channel that was given up was refused") }
 }
 
-// Gives a channel to a cell if it's dark and can take one, and says whether it did.
-fn serve(edit plan: Plan, cell: Cell, may_take_held: Bool) -> Bool {
-  claim result == can_be_served_in_round(old plan, cell, may_take_held)
+// Gives a channel to a cell if it's dark and can take one that isn't spared, and says whether it
+// did.
+fn serve(edit plan: Plan, cell: Cell, spared: Spared) -> Bool {
+  claim result == can_be_served(old plan, cell, spared)
   claim if result { plan.channels(cell).size == 1 } else { identical(plan, old plan) }
   claim darkens_nobody(old plan, plan)
   claim every taken: Channel, other: Channel {
@@ -210,31 +239,25 @@ fn serve(edit plan: Plan, cell: Cell, may_take_held: Bool) -> Bool {
     }
   }
 
-  // A held cell loses an on-air channel only to a dark cell that can be served in no other way.
-  claim keeps_held(old plan, plan)
-    or (may_take_held and not can_be_served_in_round(old plan, cell, false))
+  claim keeps(old plan, plan, spared)
 
-  // No working cell is retuned for a dark cell that could be served without that.
-  claim every other: Channel {
-    if can_take(old plan, cell, other) and spares_air(old plan, cell, other) {
-      keeps_air(old plan, plan)
-    }
+  // A dark cell spares the held channels whenever it can, and likewise all that were on the air.
+  claim every kind: Spared {
+    if can_be_served(old plan, cell, kind) { keeps(old plan, plan, kind) }
   }
 
   if not is_dark(plan, cell) { return false }
-  channel = channel_to_take(plan, cell) else return false
-  takes_held = plan.blockers(cell, channel).any(giver => plan.is_held(giver, channel))
-  prove takes_held == not spares_held(plan, cell, channel)
-  prove every other: Channel {
-    if can_take(plan, cell, other) {
-      (spares_held(plan, cell, channel) or not spares_held(plan, cell, other))
-        and (spares_air(plan, cell, channel) or not spares_air(plan, cell, other))
+  Choice { channel, cost } = cheapest_choice(plan, cell) else return false
+  proof the_cost_shows_what_is_spared(plan, cell, channel)
+  prove every other: Channel, kind: Spared {
+    if can_take(plan, cell, other) and spares(plan, cell, other, kind) {
+      spares(plan, cell, channel, kind)
     }
   } by {
     if can_take(plan, cell, other) { preferring_spares_as_much(plan, cell, channel, other) }
   }
 
-  if takes_held and not may_take_held { return false }
+  if cost.takes_any(spared) { return false }
   hand_over(edit plan, cell, channel)
   true
 }
@@ -254,34 +277,33 @@ proof fn serving_cuts_the_dark_count(before: Plan, after: Plan, cells: [Cell]) {
 }
 
 // Gives each cell a turn, and returns those that were served.
-fn serve_round(edit plan: Plan, cells: [Cell], may_take_held: Bool) -> List<Cell> {
-  proved require if may_take_held {
-    every cell in cells { not can_be_served_in_round(plan, cell, false) }
+fn serve_round(edit plan: Plan, cells: [Cell], spared: Spared) -> List<Cell> {
+  proved require if spared == :nothing {
+    every cell in cells { not can_be_served(plan, cell, spared: :held) }
   }
 
   claim darkens_nobody(old plan, plan)
-  claim may_take_held or keeps_held(old plan, plan)
+  claim keeps(old plan, plan, spared)
   claim if not result.is_empty() {
-    (any first in cells { can_be_served(old plan, first) })
+    (any first in cells { can_be_served(old plan, first, spared: :nothing) })
       and any winner in cells { is_dark(old plan, winner) and not is_dark(plan, winner) }
   } else {
-    identical(plan, old plan)
-      and every cell in cells { not can_be_served_in_round(plan, cell, may_take_held) }
+    identical(plan, old plan) and every cell in cells { not can_be_served(plan, cell, spared) }
   }
 
   var served = List<Cell>()
   for done, cell in cells {
     invariant identical(plan.scenario, old plan.scenario) and darkens_nobody(old plan, plan)
-    invariant may_take_held or keeps_held(old plan, plan)
+    invariant keeps(old plan, plan, spared)
     invariant if not served.is_empty() {
-      (any first in cells { can_be_served(old plan, first) })
+      (any first in cells { can_be_served(old plan, first, spared: :nothing) })
         and any winner in cells { is_dark(old plan, winner) and not is_dark(plan, winner) }
     } else {
       identical(plan, old plan)
-        and every other in cells[..done] { not can_be_served_in_round(plan, other, may_take_held) }
+        and every other in cells[..done] { not can_be_served(plan, other, spared) }
     }
 
-    if serve(edit plan, cell, may_take_held) { served.push(cell) }
+    if serve(edit plan, cell, spared) { served.push(cell) }
   }
 
   served
@@ -289,24 +311,28 @@ fn serve_round(edit plan: Plan, cells: [Cell], may_take_held: Bool) -> List<Cell
 
 // Serves the dark cells of a patched plan in this order, until none can take a channel.
 pub fn serve_dark_cells(edit plan: Plan, cells: [Cell]) {
-  claim every cell in cells { not can_be_served(plan, cell) }
+  claim every cell in cells { not can_be_served(plan, cell, spared: :nothing) }
   claim darkens_nobody(old plan, plan)
-  claim if every cell in cells { not can_be_served(old plan, cell) } { identical(plan, old plan) }
+  claim if every cell in cells { not can_be_served(old plan, cell, spared: :nothing) } {
+    identical(plan, old plan)
+  }
+
   claim identical(plan, old plan) or every cell in cells { plan.is_filled(cell) }
   claim never panics
   claim terminates
 
   loop {
     decreases dark_count(plan, cells)
-    invariant identical(plan, old plan) or any cell in cells { can_be_served(old plan, cell) }
+    invariant identical(plan, old plan)
+      or any cell in cells { can_be_served(old plan, cell, spared: :nothing) }
     invariant identical(plan, old plan) or every cell in cells { plan.is_filled(cell) }
 
     spec start = plan
-    var served = serve_round(edit plan, cells, may_take_held: false)
+    var served = serve_round(edit plan, cells, spared: :held)
 
     // A hold mustn't leave a cell dark, but it only yields once nothing else helps.
     if served.is_empty() and not plan.scenario.held.is_empty() {
-      served = serve_round(edit plan, cells, may_take_held: true)
+      served = serve_round(edit plan, cells, spared: :nothing)
     }
 
     if served.is_empty() { return }

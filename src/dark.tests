@@ -55,7 +55,7 @@ test "what one dark cell frees may let another be served" {
 
 test "the search ends at a free channel, however many there are" {
   plan = row_plan("channels 1000000000", [[1, 2], [], [1, 3]])
-  expect channel_to_take(plan, middle) == 4
+  expect cheapest_choice(plan, middle)?.channel == 4
 }
 
 // Returns each cell's channels once the air is kept and the dark cells are served.
@@ -120,7 +120,7 @@ fn model_turn(plan: Plan, cell: Cell, may_take_held: Bool) -> Map<Cell, List<Cha
 fn expect_model_turn(edit plan: Plan, cell: Cell, may_take_held: Bool) {
   expected = model_turn(plan, cell, may_take_held)
   is_served = expected[cell] != plan.channels(cell)
-  expect serve(edit plan, cell, may_take_held) == is_served
+  expect serve(edit plan, cell, if may_take_held { :nothing } else { :held }) == is_served
   expect expected.all((other, channels) => plan.channels(other) == channels)
 }
 

@@ -133,7 +133,7 @@ spec fn is_moved(cell: Cell, moves: [Move]) -> Bool {
   any move in moves { move.cell == cell }
 }
 
-spec fn cost_of(plan: Plan, moves: [Move], from: Channel) -> Int {
+spec fn allowance_needed(plan: Plan, moves: [Move], from: Channel) -> Int {
   moves.count(move => plan.move_counts(move.cell, from))
 }
 
@@ -163,7 +163,9 @@ fn moves_to_clear(
     }
   }
 
-  claim if result is some(moves) { cost_of(plan, moves, channel) <= plan.allowance_left() }
+  claim if result is some(moves) {
+    allowance_needed(plan, moves, channel) <= plan.allowance_left()
+  }
 
   var moves = List<Move>()
   blockers = plan.blockers(cell, channel)
@@ -172,7 +174,7 @@ fn moves_to_clear(
 
   for done, blocker in blockers {
     invariant moves.size == done
-    invariant cost_of(plan, moves, channel)
+    invariant allowance_needed(plan, moves, channel)
       == blockers[..done].count(other => plan.move_counts(other, channel))
     invariant every index, move in moves {
       move.cell == blockers[index] and can_move(plan, move, channel)
@@ -193,7 +195,7 @@ fn moves_to_clear(
 fn move_aside(edit plan: Plan, moves: [Move], from: Channel) {
   proved require moves.all_distinct(move => move.cell)
   proved require every move in moves { can_move(plan, move, from) }
-  proved require cost_of(plan, moves, from) <= plan.allowance_left()
+  proved require allowance_needed(plan, moves, from) <= plan.allowance_left()
   claim never panics
   claim every cell: Cell { plan.channels(cell).size == (old plan).channels(cell).size }
   claim every cell: Cell {
@@ -208,7 +210,7 @@ fn move_aside(edit plan: Plan, moves: [Move], from: Channel) {
       }
     }
 
-    invariant plan.allowance_left() >= cost_of(old plan, moves[done..], from)
+    invariant plan.allowance_left() >= allowance_needed(old plan, moves[done..], from)
     invariant every cell: Cell {
       if plan.move_counts(cell, from) { (old plan).move_counts(cell, from) }
     }

@@ -16,7 +16,7 @@ spec fn is_solution_for(
 
 // No dark cell can take a channel.
 spec fn serves_all_it_can(plan: Plan) -> Bool {
-  every cell: Cell { not can_be_served(plan, cell) }
+  every cell: Cell { not can_be_served(plan, cell, spared: :nothing) }
 }
 
 // The pins are kept, and no cell is short of a channel that it could take. Plan's own claims give
@@ -94,7 +94,9 @@ proof fn the_same_channels_leave_the_same_work(plan: Plan, earlier: Plan) {
   }
 
   claim every cell: Cell {
-    if can_be_served(plan, cell) { can_be_served(earlier, cell) }
+    if can_be_served(plan, cell, spared: :nothing) {
+      can_be_served(earlier, cell, spared: :nothing)
+    }
   }
 
   prove every cell: Cell { plan.channels(cell).size == earlier.channels(cell).size } by {
