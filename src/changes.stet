@@ -16,7 +16,7 @@ pub fn Kind.label(self) -> Str {
 pub data Change { cell: Cell, channel: Channel, kind: Kind }
 
 spec fn differs(plan: Plan, cell: Cell, channel: Channel) -> Bool {
-  plan.holds(cell, channel) != plan.air.has((cell, channel))
+  plan.has(cell, channel) != plan.air.has((cell, channel))
 }
 
 fn differences(plan: Plan) -> Set<(Cell, Channel)> {
@@ -25,7 +25,7 @@ fn differences(plan: Plan) -> Set<(Cell, Channel)> {
   }
 
   left = plan.not_kept.keys() + plan.released.keys()
-  var found = Set.of(left.filter(((cell, channel)) => not plan.is_user(cell, channel)))
+  var found = Set.of(left.filter(((cell, channel)) => not plan.has_quickly(cell, channel)))
   cells = plan.scenario.needs.keys()
   for done, cell in cells {
     invariant every other: Cell, channel: Channel {

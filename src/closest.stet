@@ -49,13 +49,11 @@ fn closest_within(cells: [Cell], reach: Reach) -> Pair? {
 // Returns the closest two cells that share a channel, or none if it isn't reused.
 pub fn closest_reuse(plan: Plan, channel: Channel) -> Pair? {
   claim if result is some(pair) {
-    plan.holds(pair.first, channel)
-      and plan.holds(pair.second, channel)
-      and pair.first != pair.second
+    plan.has(pair.first, channel) and plan.has(pair.second, channel) and pair.first != pair.second
   }
 
   claim every a: Cell, b: Cell {
-    if a != b and plan.holds(a, channel) and plan.holds(b, channel) {
+    if a != b and plan.has(a, channel) and plan.has(b, channel) {
       result is some(pair) and pair.distance() <= steps(a, b)
     }
   }

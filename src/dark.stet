@@ -19,7 +19,7 @@ spec fn can_take(plan: Plan, cell: Cell, channel: Channel) -> Bool {
     and plan.scenario.needs.get(cell) is some(need)
     and not is_in(channel, need.forbidden.spans)
     and every other: Cell {
-      if plan.holds(other, channel) and steps(cell, other) < plan.scenario.reuse {
+      if plan.has(other, channel) and steps(cell, other) < plan.scenario.reuse {
         not plan.pinned.has((other, channel)) and plan.channels(other).size >= 2
       }
     }
@@ -40,7 +40,7 @@ spec fn is_spared(plan: Plan, cell: Cell, channel: Channel, spared: Spared) -> B
 // Says whether no cell would lose a spared channel if this cell took this one.
 spec fn spares(plan: Plan, cell: Cell, channel: Channel, spared: Spared) -> Bool {
   every other: Cell {
-    if plan.holds(other, channel) and steps(cell, other) < plan.scenario.reuse {
+    if plan.has(other, channel) and steps(cell, other) < plan.scenario.reuse {
       not is_spared(plan, other, channel, spared)
     }
   }
@@ -54,8 +54,8 @@ pub spec fn can_be_served(plan: Plan, cell: Cell, spared: Spared) -> Bool {
 
 spec fn keeps(before: Plan, after: Plan, spared: Spared) -> Bool {
   every cell: Cell, channel: Channel {
-    if is_spared(before, cell, channel, spared) and before.holds(cell, channel) {
-      after.holds(cell, channel)
+    if is_spared(before, cell, channel, spared) and before.has(cell, channel) {
+      after.has(cell, channel)
     }
   }
 }
@@ -200,19 +200,19 @@ fn hand_over(edit plan: Plan, cell: Cell, channel: Channel) {
   claim never panics
   claim plan.channels(cell).size == 1 and darkens_nobody(old plan, plan)
   claim every other: Cell, any_channel: Channel {
-    plan.holds(other, any_channel)
+    plan.has(other, any_channel)
       == if any_channel == channel and steps(cell, other) < plan.scenario.reuse {
         other == cell
       } else {
-        (old plan).holds(other, any_channel)
+        (old plan).has(other, any_channel)
       }
   }
 
   givers = plan.blockers(cell, channel)
   for done, giver in givers {
     invariant every other: Cell, any_channel: Channel {
-      plan.holds(other, any_channel)
-        == ((old plan).holds(other, any_channel)
+      plan.has(other, any_channel)
+        == ((old plan).has(other, any_channel)
           and not (any_channel == channel and givers[..done].has(other)))
     }
 
@@ -234,7 +234,7 @@ fn serve(edit plan: Plan, cell: Cell, spared: Spared) -> Bool {
   claim if result { plan.channels(cell).size == 1 } else { identical(plan, old plan) }
   claim darkens_nobody(old plan, plan)
   claim every taken: Channel, other: Channel {
-    if result and plan.holds(cell, taken) and can_take(old plan, cell, other) {
+    if result and plan.has(cell, taken) and can_take(old plan, cell, other) {
       can_take(old plan, cell, taken) and is_preferred(old plan, cell, taken, other)
     }
   }

@@ -6,9 +6,9 @@ import ./scenario { Scenario }
 const middle = Cell { q: 0, r: 0 }
 
 // Returns a plan for cells in a row, with these channels from -1,0 on.
-fn row_plan(lines: Str, held: [List<Channel>]) -> Plan {
-  var plan = Plan(parse("reuse 2\ndemand 2 at -1,0 to {held.size - 2},0\n{lines}"))
-  for index, channels in held {
+fn row_plan(lines: Str, assigned: [List<Channel>]) -> Plan {
+  var plan = Plan(parse("reuse 2\ndemand 2 at -1,0 to {assigned.size - 2},0\n{lines}"))
+  for index, channels in assigned {
     for channel in channels { plan.assign(Cell { q: index - 1, r: 0 }, channel) }
   }
 
@@ -16,8 +16,8 @@ fn row_plan(lines: Str, held: [List<Channel>]) -> Plan {
 }
 
 // Returns the row's channels once its dark cells are served.
-fn served(lines: Str, held: [List<Channel>]) -> List<List<Channel>> {
-  var plan = row_plan(lines, held)
+fn served(lines: Str, assigned: [List<Channel>]) -> List<List<Channel>> {
+  var plan = row_plan(lines, assigned)
   cells = plan.scenario.needs.keys()
   serve_dark_cells(edit plan, cells)
   cells.map(cell => plan.channels(cell).sorted())

@@ -18,7 +18,7 @@ spec fn only_adds(before: Plan, after: Plan) -> Bool {
   identical(before.scenario, after.scenario)
     and nobody_loses(before, after)
     and every cell: Cell, channel: Channel {
-      if before.holds(cell, channel) { after.holds(cell, channel) }
+      if before.has(cell, channel) { after.has(cell, channel) }
     }
 }
 
@@ -123,7 +123,7 @@ type Move { cell: Cell, to: Channel }
 
 // Says whether a cell has a channel that it may give up, and the one that it would take is free.
 spec fn can_move(plan: Plan, move: Move, from: Channel) -> Bool {
-  plan.holds(move.cell, from)
+  plan.has(move.cell, from)
     and not plan.pinned.has((move.cell, from))
     and not plan.is_held(move.cell, from)
     and plan.is_free(move.cell, move.to)
@@ -157,7 +157,7 @@ fn moves_to_clear(
 
   claim if result is some(moves) {
     every other: Cell {
-      if plan.holds(other, channel) and steps(cell, other) < plan.scenario.reuse {
+      if plan.has(other, channel) and steps(cell, other) < plan.scenario.reuse {
         is_moved(other, moves)
       }
     }
@@ -199,14 +199,14 @@ fn move_aside(edit plan: Plan, moves: [Move], from: Channel) {
   claim never panics
   claim every cell: Cell { plan.channels(cell).size == (old plan).channels(cell).size }
   claim every cell: Cell {
-    if plan.holds(cell, from) { (old plan).holds(cell, from) and not is_moved(cell, moves) }
+    if plan.has(cell, from) { (old plan).has(cell, from) and not is_moved(cell, moves) }
   }
 
   for done, move in moves {
     invariant every index in done..moves.size { can_move(plan, moves[index], from) }
     invariant every cell: Cell {
-      if plan.holds(cell, from) {
-        (old plan).holds(cell, from) and not is_moved(cell, moves[..done])
+      if plan.has(cell, from) {
+        (old plan).has(cell, from) and not is_moved(cell, moves[..done])
       }
     }
 
@@ -228,7 +228,7 @@ fn move_aside(edit plan: Plan, moves: [Move], from: Channel) {
 // No channel is free for a short cell, and no move is allowed.
 pub spec fn is_frozen(plan: Plan) -> Bool {
   plan.is_all_filled() and plan.allowance_left() == 0 and every cell: Cell, channel: Channel {
-    if plan.holds(cell, channel) { plan.move_counts(cell, channel) }
+    if plan.has(cell, channel) { plan.move_counts(cell, channel) }
   }
 }
 

@@ -3,7 +3,7 @@ import graph
 import ./channels { Channel }
 import ./hex { Cell, steps }
 import ./lattice { GroupId, Lattice }
-import ./pins { PoolPins }
+import ./pin_costs { PinCosts }
 import ./plan { Plan }
 import ./scenario { Scenario }
 import ./tally { Tally }
@@ -130,15 +130,15 @@ fn misfits(
   pattern: Pattern,
   id: GroupId,
   pool: [Channel],
-  pins: PoolPins,
+  pin_costs: PinCosts,
 ) -> List<Misfit> {
   // A channel of the pool isn't dealt yet, so only a ban or a pin can stand in its way.
   short = pattern.groups[id].cells.filter(cell => plan.unmet(cell) > 0)
   tally = Tally(plan.scenario, short)
-  blocked = pins.blocking(plan.scenario, short)
+  blocked = pin_costs.blocking(plan.scenario, short)
   List.filled_by(pool.size, column => {
     left_out = tally.forbidding(pool[column]) + blocked[column]
-    is_at_home = pins.is_in_group(pool[column], id)
+    is_at_home = pin_costs.is_in_group(pool[column], id)
     Misfit {
       cost: 2 * left_out + Int(not is_at_home),
       is_useless: left_out > 0 and left_out == short.size and not is_at_home,
@@ -157,12 +157,12 @@ fn Slot.cost(self, misfit: Misfit, cell_count: Int) -> Int {
 
 // Returns a different channel of the pool for each slot, with the least cost in all.
 fn match_up(plan: Plan, pattern: Pattern, slots: [Slot], pool: [Channel]) -> List<Channel> {
-  pins = PoolPins(plan, pattern.lattice, pool)
+  pin_costs = PinCosts(plan, pattern.lattice, pool)
   var by_group = Map<GroupId, List<Misfit>>(), costs = List<u32>()
   for slot in slots {
     row = by_group.get_or_insert_by(
       slot.group,
-      () => misfits(plan, pattern, slot.group, pool, pins),
+      () => misfits(plan, pattern, slot.group, pool, pin_costs),
     )
     for misfit in row { costs.push(u32(slot.cost(misfit, plan.scenario.needs.size))) }
   }
@@ -240,7 +240,7 @@ pub fn Pattern.lay(edit self, edit plan: Plan) {
       edit group = @groups[slot.group]
       channel = dealt[index]
       for cell in group.cells { plan.assign(cell, channel) }
-      if group.cells.any(cell => plan.holds(cell, channel)) { group.channels.push(channel) }
+      if group.cells.any(cell => plan.has(cell, channel)) { group.channels.push(channel) }
     }
   }
 }

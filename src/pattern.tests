@@ -130,7 +130,7 @@ test "deals more slots than fit in a batch" {
 fn model_misfit(plan: Plan, group: Group, channel: Channel) -> Misfit {
   short = group.cells.filter(cell => plan.unmet(cell) > 0)
   left_out =
-    short.count(cell => not plan.holds(cell, channel) and plan.refusal(cell, channel) is not none)
+    short.count(cell => not plan.has(cell, channel) and plan.refusal(cell, channel) is not none)
   is_at_home = group.cells.any(cell => plan.pinned.has((cell, channel)))
   Misfit {
     cost: 2 * left_out + Int(not is_at_home),
@@ -155,9 +155,9 @@ test "how badly each channel suits each group agrees with a slow model" (
   plan = Plan(parse(text))
   pattern = Pattern(candidates(reuse)[0], plan.scenario)
   pool: List<Channel> = [1, 2, 4, 5, 7, 12]
-  pool_pins = PoolPins(plan, pattern.lattice, pool)
+  pin_costs = PinCosts(plan, pattern.lattice, pool)
   for id, group in pattern.groups {
-    expect misfits(plan, pattern, id, pool, pool_pins)
+    expect misfits(plan, pattern, id, pool, pin_costs)
       == pool.map(channel => model_misfit(plan, group, channel))
   }
 }

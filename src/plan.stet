@@ -20,12 +20,12 @@ pub type Plan {
 }
   // Two cells closer than the reuse distance never share a channel.
   claim every a: Cell, b: Cell, channel: Channel {
-    if a != b and @holds(a, channel) and @holds(b, channel) { steps(a, b) >= @scenario.reuse }
+    if a != b and @has(a, channel) and @has(b, channel) { steps(a, b) >= @scenario.reuse }
   }
 
   // Only a channel that exists is assigned, to a cell on the map that doesn't forbid it.
   claim every cell: Cell, channel: Channel {
-    if @holds(cell, channel) {
+    if @has(cell, channel) {
       channel <= @scenario.channel_count
         and @scenario.needs.get(cell) is some(need)
         and every span in need.forbidden.spans { channel < span.first or channel > span.last }
@@ -34,7 +34,7 @@ pub type Plan {
 
   // A pinned channel stays in its cell.
   claim every cell: Cell, channel: Channel {
-    if @pinned.has((cell, channel)) { @holds(cell, channel) }
+    if @pinned.has((cell, channel)) { @has(cell, channel) }
   }
 
   // No cell has more than its demand, or has a channel twice.
@@ -48,7 +48,7 @@ pub type Plan {
   // A channel on the air is still in its cell, or else there's a reason that it left.
   claim every cell: Cell, channel: Channel {
     if @air.has((cell, channel)) {
-      @holds(cell, channel) or @not_kept.has((cell, channel)) or @released.has((cell, channel))
+      @has(cell, channel) or @not_kept.has((cell, channel)) or @released.has((cell, channel))
     } else {
       not @not_kept.has((cell, channel)) and not @released.has((cell, channel))
     }
@@ -67,29 +67,30 @@ pub type Plan {
 
   claim every _, users in @users { users.reach == @scenario.reuse }
   claim every cell: Cell, channel: Channel {
-    @holds(cell, channel) == (@users.get(channel) is some(users) and users.has(cell))
+    @has(cell, channel) == (@users.get(channel) is some(users) and users.has(cell))
   }
 
-pub fn Plan.holds(self, cell: Cell, channel: Channel) -> Bool {
+// Says whether a channel is assigned to a cell.
+pub fn Plan.has(self, cell: Cell, channel: Channel) -> Bool {
   @assigned.get(cell) is some(channels) and channels.has(channel)
 }
 
-// This is `holds`, in a time that doesn't grow with the number of channels in the cell.
-pub fn Plan.is_user(self, cell: Cell, channel: Channel) -> Bool {
-  claim result == @holds(cell, channel)
+// This is `has`, in a time that doesn't grow with the number of channels in the cell.
+pub fn Plan.has_quickly(self, cell: Cell, channel: Channel) -> Bool {
+  claim result == @has(cell, channel)
 
   @users.get(channel) is some(users) and users.has(cell)
 }
 
 // Returns a cell's channels, in the order that they were assigned.
 pub fn Plan.channels(self, cell: Cell) -> [Channel] {
-  claim every channel: Channel { result.has(channel) == @holds(cell, channel) }
+  claim every channel: Channel { result.has(channel) == @has(cell, channel) }
 
   if @assigned.get(cell) is some(channels) { channels[..] } else { [] }
 }
 
 pub fn Plan.users_of(self, channel: Channel) -> List<Cell> {
-  claim every cell: Cell { result.has(cell) == @holds(cell, channel) }
+  claim every cell: Cell { result.has(cell) == @has(cell, channel) }
   claim has_no_repeats(result)
 
   users = @users.get(channel) else return []
@@ -97,17 +98,17 @@ pub fn Plan.users_of(self, channel: Channel) -> List<Cell> {
 }
 
 fn Plan.is_in_use(self, channel: Channel) -> Bool {
-  claim result == any cell: Cell { @holds(cell, channel) }
+  claim result == any cell: Cell { @has(cell, channel) }
 
   cells = @users_of(channel)
-  prove if cells.size > 0 { @holds(cells[0], channel) }
+  prove if cells.size > 0 { @has(cells[0], channel) }
   cells.size > 0
 }
 
 // Returns each channel that some cell has, from the lowest up.
 pub fn Plan.channels_in_use(self) -> List<Channel> {
   claim every channel: Channel {
-    result.has(channel) == any cell: Cell { @holds(cell, channel) }
+    result.has(channel) == any cell: Cell { @has(cell, channel) }
   }
 
   claim every index in 1..result.size { result[index - 1] < result[index] }
@@ -139,7 +140,7 @@ pub fn Plan.total_unmet(self) -> Int { @scenario.needs.keys().sum(cell => @unmet
 // Says whether a channel is unused in a cell and in all that are closer than the reuse distance.
 pub fn Plan.is_clear(self, cell: Cell, channel: Channel) -> Bool {
   claim result == every other: Cell {
-    if @holds(other, channel) { steps(cell, other) >= @scenario.reuse }
+    if @has(other, channel) { steps(cell, other) >= @scenario.reuse }
   }
 
   users = @users.get(channel) else return true
@@ -149,7 +150,7 @@ pub fn Plan.is_clear(self, cell: Cell, channel: Channel) -> Bool {
 // Returns the cells whose use of a channel keeps it from being clear.
 pub fn Plan.blockers(self, cell: Cell, channel: Channel) -> List<Cell> {
   claim every other: Cell {
-    result.has(other) == (@holds(other, channel) and steps(cell, other) < @scenario.reuse)
+    result.has(other) == (@has(other, channel) and steps(cell, other) < @scenario.reuse)
   }
 
   claim has_no_repeats(result)
@@ -164,7 +165,7 @@ pub spec fn Plan.is_free(self, cell: Cell, channel: Channel) -> Bool {
     and @scenario.needs.get(cell) is some(need)
     and not is_in(channel, need.forbidden.spans)
     and every other: Cell {
-      if @holds(other, channel) { steps(cell, other) >= @scenario.reuse }
+      if @has(other, channel) { steps(cell, other) >= @scenario.reuse }
     }
 }
 
@@ -179,12 +180,12 @@ pub spec fn Plan.is_all_filled(self) -> Bool {
 
 pub spec fn Plan.is_within(self, other: Plan) -> Bool {
   every cell: Cell, channel: Channel {
-    if @holds(cell, channel) { other.holds(cell, channel) }
+    if @has(cell, channel) { other.has(cell, channel) }
   }
 }
 
 pub spec fn Plan.has_same_channels(self, other: Plan) -> Bool {
-  every cell: Cell, channel: Channel { @holds(cell, channel) == other.holds(cell, channel) }
+  every cell: Cell, channel: Channel { @has(cell, channel) == other.has(cell, channel) }
 }
 
 // A cell that has only some of its channels has fewer.
@@ -192,7 +193,7 @@ pub proof fn part_is_smaller(part: Plan, whole: Plan, cell: Cell) {
   require part.is_within(whole)
   claim part.channels(cell).size <= whole.channels(cell).size
   claim if part.channels(cell).size == whole.channels(cell).size {
-    every channel: Channel { part.holds(cell, channel) == whole.holds(cell, channel) }
+    every channel: Channel { part.has(cell, channel) == whole.has(cell, channel) }
   }
 
   pigeonhole(part.channels(cell), channel => channel, whole.channels(cell))
@@ -224,8 +225,8 @@ pub fn Plan.assign(edit self, cell: Cell, channel: Channel) -> ignorable Bool {
   claim result == ((old self).refusal(cell, channel) is none)
   claim result or identical(self, old self)
   claim every other: Cell, any_channel: Channel {
-    @holds(other, any_channel)
-      == ((old self).holds(other, any_channel)
+    @has(other, any_channel)
+      == ((old self).has(other, any_channel)
         or (result and other == cell and any_channel == channel))
   }
 
@@ -245,12 +246,12 @@ pub spec fn Plan.reason_to_drop(self, cell: Cell, channel: Channel) -> Refusal? 
   if channel > @scenario.channel_count { return :no_such_channel }
   if is_in(channel, need.forbidden.spans) { return :forbidden }
   if any other: Cell {
-    other != cell and @holds(other, channel) and steps(cell, other) < @scenario.reuse
+    other != cell and @has(other, channel) and steps(cell, other) < @scenario.reuse
   } {
     return :too_close
   }
 
-  if @channels(cell).size == need.demand and not @holds(cell, channel) { return :demand_met }
+  if @channels(cell).size == need.demand and not @has(cell, channel) { return :demand_met }
   none
 }
 
@@ -261,8 +262,7 @@ fn Plan.keep(edit self, cell: Cell, channel: Channel) {
   claim every other: Cell, any_channel: Channel {
     is_this = other == cell and any_channel == channel
     pair = (other, any_channel)
-    @holds(other, any_channel)
-        == ((old self).holds(other, any_channel) or (is_this and reason is none))
+    @has(other, any_channel) == ((old self).has(other, any_channel) or (is_this and reason is none))
       and @air.has(pair) == (is_this or (old @air).has(pair))
       and @not_kept.get(pair)
         == if is_this and reason is not none { reason } else { (old @not_kept).get(pair) }
@@ -270,7 +270,7 @@ fn Plan.keep(edit self, cell: Cell, channel: Channel) {
 
   claim every other: Cell { @channels(other).size >= (old self).channels(other).size }
 
-  if not @assign(cell, channel) and not @is_user(cell, channel) {
+  if not @assign(cell, channel) and not @has_quickly(cell, channel) {
     @not_kept[(cell, channel)] = @refusal(cell, channel) else panic("it was refused for a reason")
   }
 
@@ -292,9 +292,9 @@ spec fn Plan.held_went_first(self, before: Plan) -> Bool {
     if @scenario.held.has(cell) and @not_kept.get((cell, channel)) == :too_close {
       any other: Cell {
         other != cell
-          and @holds(other, channel)
+          and @has(other, channel)
           and steps(cell, other) < @scenario.reuse
-          and (@scenario.held.has(other) or before.holds(other, channel))
+          and (@scenario.held.has(other) or before.has(other, channel))
       }
     }
   }
@@ -307,8 +307,8 @@ pub fn Plan.keep_all(edit self, air: Air, allowance: Count = 0) {
   claim every cell: Cell, channel: Channel { @air.has((cell, channel)) == air.has((cell, channel)) }
 
   claim every cell: Cell, channel: Channel {
-    @holds(cell, channel)
-      == ((old self).holds(cell, channel)
+    @has(cell, channel)
+      == ((old self).has(cell, channel)
         or (@air.has((cell, channel)) and not @not_kept.has((cell, channel))))
   }
 
@@ -330,8 +330,8 @@ pub fn Plan.keep_all(edit self, air: Air, allowance: Count = 0) {
     }
 
     invariant every cell: Cell, channel: Channel {
-      @holds(cell, channel)
-        == ((old self).holds(cell, channel)
+      @has(cell, channel)
+        == ((old self).has(cell, channel)
           or (@air.has((cell, channel)) and not @not_kept.has((cell, channel))))
     }
 
@@ -379,7 +379,7 @@ pub fn Plan.release(edit self, cell: Cell, channel: Channel, reason: Release) {
     }
   }
 
-  spec is_lost = (old self).holds(cell, channel) and not (old @pinned).has((cell, channel))
+  spec is_lost = (old self).has(cell, channel) and not (old @pinned).has((cell, channel))
   claim every pair: (Cell, Channel) {
     is_this = is_lost and pair == (cell, channel) and @air.has(pair)
     @released.get(pair) == (if is_this { some(reason) } else { (old @released).get(pair) })
@@ -390,18 +390,18 @@ pub fn Plan.release(edit self, cell: Cell, channel: Channel, reason: Release) {
     == old @moved.size + Int(is_lost and reason == :moved and (old self).move_counts(cell, channel))
   claim every other: Cell, any_channel: Channel {
     if other == cell and any_channel == channel and not @pinned.has((cell, channel)) {
-      not @holds(other, any_channel)
+      not @has(other, any_channel)
     } else {
-      @holds(other, any_channel) == (old self).holds(other, any_channel)
+      @has(other, any_channel) == (old self).has(other, any_channel)
     }
   }
 
   claim every other: Cell {
-    is_released = other == cell and (old self).holds(cell, channel) and not @holds(cell, channel)
+    is_released = other == cell and (old self).has(cell, channel) and not @has(cell, channel)
     @channels(other).size == (old self).channels(other).size - Int(is_released)
   }
 
-  if @pinned.has((cell, channel)) or not @holds(cell, channel) { return }
+  if @pinned.has((cell, channel)) or not @has(cell, channel) { return }
   spec had = @assigned[cell]
   prove had.count(other => other == channel) == 1
   prove had.count(other => other != channel) == had.size - 1
@@ -458,12 +458,12 @@ pub spec fn pins_keep_rules(scenario: Scenario) -> Bool {
 }
 
 fn Plan.pin(edit self, pin: Pin) {
-  spec is_new = not (old self).holds(pin.cell, pin.channel)
+  spec is_new = not (old self).has(pin.cell, pin.channel)
   claim fails == (is_new and (old self).refusal(pin.cell, pin.channel) is not none)
   claim if succeeds {
     every cell: Cell, channel: Channel {
       is_this = cell == pin.cell and channel == pin.channel
-      @holds(cell, channel) == (is_this or (old self).holds(cell, channel))
+      @has(cell, channel) == (is_this or (old self).has(cell, channel))
         and @pinned.has((cell, channel)) == (is_this or (old @pinned).has((cell, channel)))
     }
   }
@@ -474,7 +474,7 @@ fn Plan.pin(edit self, pin: Pin) {
     }
   }
 
-  if not @is_user(pin.cell, pin.channel) {
+  if not @has_quickly(pin.cell, pin.channel) {
     if @refusal(pin.cell, pin.channel) is some(refusal) {
       message = "can't pin channel {pin.channel} at {pin.cell}: {refusal.reason}"
       fail Mistake { line_number: pin.line_number, message }
@@ -496,15 +496,15 @@ pub fn Plan.new(scenario: Scenario) -> Plan {
 
   claim if succeeds {
     every cell: Cell, channel: Channel {
-      if result.holds(cell, channel) { pinned_in(scenario.pins, cell).has(channel) }
+      if result.has(cell, channel) { pinned_in(scenario.pins, cell).has(channel) }
     }
   }
 
   var plan = Plan { scenario }
   for done, pin in scenario.pins {
     invariant every cell: Cell, channel: Channel {
-      plan.holds(cell, channel) == pinned_in(scenario.pins[..done], cell).has(channel)
-        and plan.holds(cell, channel) == plan.pinned.has((cell, channel))
+      plan.has(cell, channel) == pinned_in(scenario.pins[..done], cell).has(channel)
+        and plan.has(cell, channel) == plan.pinned.has((cell, channel))
     }
 
     invariant every cell: Cell {
@@ -513,12 +513,12 @@ pub fn Plan.new(scenario: Scenario) -> Plan {
 
     proof more_pins_take_more_room(scenario.pins, done + 1, pin.cell)
     prove if pins_keep_rules(scenario) {
-      plan.holds(pin.cell, pin.channel) or plan.refusal(pin.cell, pin.channel) is none
+      plan.has(pin.cell, pin.channel) or plan.refusal(pin.cell, pin.channel) is none
     }
 
     plan.pin(pin)
   }
 
-  prove every pin in scenario.pins { plan.holds(pin.cell, pin.channel) }
+  prove every pin in scenario.pins { plan.has(pin.cell, pin.channel) }
   plan
 }

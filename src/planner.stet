@@ -124,7 +124,7 @@ fn without_retuning(scenario: Scenario, air: Air?, ranked: [Ranked]) -> Solution
 
 // All demand is met, and each on-air channel that was given up has come back.
 fn needs_no_retuning(plan: Plan) -> Bool {
-  plan.total_unmet() == 0 and plan.released.all((pair, _) => plan.is_user(pair.0, pair.1))
+  plan.total_unmet() == 0 and plan.released.all((pair, _) => plan.has_quickly(pair.0, pair.1))
 }
 
 // If this is true, no lattice meets all demand while the on-air channels stay where they are.

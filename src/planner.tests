@@ -33,16 +33,16 @@ test "every rule holds, and no cell is short of a channel that it could take" (
   cells = scenario.needs.keys()
   expect scenario.pins.all(pin => plan.channels(pin.cell).has(pin.channel))
   for cell, need in scenario.needs {
-    held = plan.channels(cell)
+    assigned = plan.channels(cell)
     close = cells.filter(other => other != cell and distance(cell, other) < reuse)
     allowed = List.filled_by(channel_count, index => index + 1).filter(channel => {
       need.forbidden.spans.all(span => channel < span.first or channel > span.last)
         and close.all(other => not plan.channels(other).has(channel))
     })
 
-    expect held.all(channel => allowed.has(channel)) and Set.of(held).size == held.size
-    expect held.size == min(need.demand, allowed.size)
-    expect held.size + plan.unmet(cell) == need.demand
+    expect assigned.all(channel => allowed.has(channel)) and Set.of(assigned).size == assigned.size
+    expect assigned.size == min(need.demand, allowed.size)
+    expect assigned.size + plan.unmet(cell) == need.demand
   }
 }
 

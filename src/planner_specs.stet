@@ -23,7 +23,7 @@ spec fn serves_all_it_can(plan: Plan) -> Bool {
 // the other rules, once it's known to be a plan for this scenario.
 spec fn is_plan_for(plan: Plan, scenario: Scenario) -> Bool {
   identical(plan.scenario, scenario)
-    and every pin in scenario.pins { plan.holds(pin.cell, pin.channel) }
+    and every pin in scenario.pins { plan.has(pin.cell, pin.channel) }
     and every cell, _ in scenario.needs { plan.is_filled(cell) }
 }
 
@@ -55,7 +55,7 @@ spec fn starts_from(plan: Plan, air: Air?, allowance: Count) -> Bool {
 spec fn is_saved_from(air: Air?, earlier: Plan, scenario: Scenario) -> Bool {
   air is some(given)
     and (every cell: Cell, channel: Channel {
-      given.has((cell, channel)) == earlier.holds(cell, channel)
+      given.has((cell, channel)) == earlier.has(cell, channel)
     })
     and is_plan_for(earlier, scenario)
     and has_pins_of(earlier, scenario)
@@ -72,15 +72,15 @@ proof fn a_valid_air_is_all_kept(kept: Plan, earlier: Plan) {
   require identical(kept.scenario, earlier.scenario), kept.is_within(earlier)
   require kept.drops_have_cause()
   require every cell: Cell, channel: Channel {
-    if earlier.holds(cell, channel) {
-      kept.holds(cell, channel) or kept.not_kept.has((cell, channel))
+    if earlier.has(cell, channel) {
+      kept.has(cell, channel) or kept.not_kept.has((cell, channel))
     }
   }
 
   claim kept.has_same_channels(earlier)
 
   prove every cell: Cell, channel: Channel {
-    if earlier.holds(cell, channel) { kept.holds(cell, channel) }
+    if earlier.has(cell, channel) { kept.has(cell, channel) }
   } by {
     part_is_smaller(kept, earlier, cell)
   }
@@ -111,7 +111,7 @@ proof fn a_saved_plan_is_kept_and_frozen(kept: Plan, scenario: Scenario, air: Ai
   require kept.drops_have_cause(), kept.moved.is_empty()
   require every cell: Cell, channel: Channel {
     pair = (cell, channel)
-    kept.holds(cell, channel)
+    kept.has(cell, channel)
       == (kept.pinned.has(pair) or (kept.air.has(pair) and not kept.not_kept.has(pair)))
   }
 

@@ -142,31 +142,32 @@ def channels_of(labels, mark=""):
 
 def check_cells(scenario, rows):
     """Returns the channels of each cell."""
-    held = {}
-    for cell, demand, assigned, unmet, *labels in rows:
+    assigned = {}
+    for cell, demand, count, unmet, *labels in rows:
         cell = to_cell(cell)
-        held[cell] = set(channels_of(labels))
-        assert channels_of(labels) == sorted(held[cell])
-        assert len(held[cell]) == int(assigned) and int(unmet) >= 0
-        assert int(assigned) + int(unmet) == int(demand) == scenario.demand[cell]
+        assigned[cell] = set(channels_of(labels))
+        assert channels_of(labels) == sorted(assigned[cell])
+        assert len(assigned[cell]) == int(count) and int(unmet) >= 0
+        assert int(count) + int(unmet) == int(demand) == scenario.demand[cell]
         assert set(channels_of(labels, "*")) == scenario.pins[cell]
 
-    assert len(rows) == len(held) == len(scenario.demand)
-    for cell, channels in held.items():
-        close = [held.get(other, ()) for other in around(cell, scenario.reuse - 1) if other != cell]
+    assert len(rows) == len(assigned) == len(scenario.demand)
+    for cell, channels in assigned.items():
+        others = [other for other in around(cell, scenario.reuse - 1) if other != cell]
+        close = [assigned.get(other, ()) for other in others]
         allowed = scenario.channels.difference(scenario.forbidden[cell], *close)
         assert channels <= allowed and len(channels) == min(scenario.demand[cell], len(allowed))
         if scenario.demand[cell] > 0 and not channels:
-            check_dark_cell(scenario, held, cell)
-    return held
+            check_dark_cell(scenario, assigned, cell)
+    return assigned
 
 
-def check_dark_cell(scenario, held, cell):
+def check_dark_cell(scenario, assigned, cell):
     """Each channel that the cell allows has to be one that a close cell can't spare."""
     kept = [
-        held[other] if len(held[other]) == 1 else scenario.pins[other]
+        assigned[other] if len(assigned[other]) == 1 else scenario.pins[other]
         for other in around(cell, scenario.reuse - 1)
-        if other in held
+        if other in assigned
     ]
     assert not scenario.channels.difference(scenario.forbidden[cell], *kept), cell
 
@@ -207,9 +208,9 @@ def check_pattern(scenario, lines, map_rows):
         assert first == min(cells, key=lambda cell: (steps(ORIGIN, cell), cell))
 
 
-def check_closest(scenario, held, lines):
+def check_closest(scenario, assigned, lines):
     users = defaultdict(set)
-    for cell, channels in held.items():
+    for cell, channels in assigned.items():
         for channel in channels:
             users[channel].add(cell)
 
@@ -240,10 +241,10 @@ def check(scenario, *options):
     sections = sections_of(scenario.text(), "--list", *options)
     summary, pattern, cells, closest, unmet = sections
     rows = table(cells, CELL_COLUMNS)
-    held = check_cells(scenario, rows)
+    assigned = check_cells(scenario, rows)
     if "--from" not in options:
         check_pattern(scenario, pattern, rows)
-    check_closest(scenario, held, closest)
+    check_closest(scenario, assigned, closest)
 
     short = [row for row in rows if row[3] != "0"]
     if short:
@@ -251,11 +252,11 @@ def check(scenario, *options):
     else:
         assert unmet == ["Unmet demand: none"]
 
-    demand, assigned = sum(scenario.demand.values()), sum(map(len, held.values()))
-    sizes = f"{counted(len(held), 'cell')}, {counted(len(scenario.channels), 'channel')}"
+    demand, total = sum(scenario.demand.values()), sum(map(len, assigned.values()))
+    sizes = f"{counted(len(assigned), 'cell')}, {counted(len(scenario.channels), 'channel')}"
     assert summary == [
         f"{sizes}, reuse distance {scenario.reuse}",
-        f"Demand {demand:,} = {assigned:,} assigned + {demand - assigned:,} unmet",
+        f"Demand {demand:,} = {total:,} assigned + {demand - total:,} unmet",
     ]
     return sections
 

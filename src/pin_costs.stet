@@ -1,5 +1,6 @@
-// Counts how many cells the pins keep from each channel of a pool. The work for a cell grows with
-// the pins that are near it, and not with the channels.
+// Counts how many cells the pins keep from each channel of a pool, for the pattern to weigh. The
+// work for a cell grows with the pins that are near it, and not with the channels. The rules for
+// pins are in plan.stet.
 import ./channels { Channel }
 import ./hex { Cell, steps }
 import ./lattice { GroupId, Lattice }
@@ -10,14 +11,14 @@ import ./scenario { Scenario }
 // A cell, and the position in the pool of a channel that's pinned there.
 data Entry { cell: Cell, column: Size }
 
-pub type PoolPins {
+pub type PinCosts {
   pool: List<Channel>,
   tiles: Map<Tile, List<Entry>>,
   homes: Set<(Channel, GroupId)>,
 }
 
 // No channel of the pool is dealt or on the air, so the cells that have one have it pinned.
-pub fn PoolPins.new(plan: Plan, lattice: Lattice, pool: [Channel]) -> PoolPins {
+pub fn PinCosts.new(plan: Plan, lattice: Lattice, pool: [Channel]) -> PinCosts {
   var tiles = Map<Tile, List<Entry>>(), homes = Set<(Channel, GroupId)>()
   for column, channel in pool {
     for cell in plan.users_of(channel) {
@@ -26,16 +27,16 @@ pub fn PoolPins.new(plan: Plan, lattice: Lattice, pool: [Channel]) -> PoolPins {
     }
   }
 
-  PoolPins { pool, tiles, homes }
+  PinCosts { pool, tiles, homes }
 }
 
-pub fn PoolPins.is_in_group(self, channel: Channel, group: GroupId) -> Bool {
+pub fn PinCosts.is_in_group(self, channel: Channel, group: GroupId) -> Bool {
   @homes.has((channel, group))
 }
 
 // Returns, for each channel of the pool, how many of these cells allow it but are too close to
 // another cell that has it pinned.
-pub fn PoolPins.blocking(self, scenario: Scenario, cells: [Cell]) -> List<Int> {
+pub fn PinCosts.blocking(self, scenario: Scenario, cells: [Cell]) -> List<Int> {
   var counts = List.filled(@pool.size, 0)
   if @tiles.is_empty() { return counts }
 
