@@ -364,39 +364,81 @@ def check_no_move_is_left(scenario, plan, costly):
             ), (cell, channel)
 
 
-def check_replan(scenario, air, allowance, rng):
-    """Checks a re-plan from this air, and returns its changes."""
+def untidy_text(air, rng):
+    """Returns the same air in another order, with repeats and with lines that say nothing."""
     lines = [f"{cell_text(cell)} {channel}\n" for cell, channel in sorted(air)]
     lines += rng.sample(lines, len(lines) // 4) + ["# 0,0 1\n", "\r\n", "0,0\n"]
     rng.shuffle(lines)
-    Path("air").write_text(saved_text(air))
-    Path("saved").write_text("".join(lines))
-    retune = ["--retune", str(allowance)]
-    listed = check(scenario, "--from", "saved", "--save", "saved", *retune)
-    check_drawing(scenario, listed, "--from", "air", *retune)
+    return "".join(lines)
 
-    plan, changes = pairs_in(listed), read_changes(listed[1])
-    assert Path("saved").read_text() == saved_text(plan)
+
+def replan(scenario, air, allowance, rng):
+    """Re-plans into the file "saved", checks what's true of any plan, and returns the sections.
+    The list comes from an untidy air and the drawing from a tidy one, and they have to agree."""
+    retune = ["--retune", str(allowance)]
+    Path("saved").write_text(untidy_text(air, rng))
+    listed = check(scenario, "--from", "saved", "--save", "saved", *retune)
+    Path("air").write_text(saved_text(air))
+    check_drawing(scenario, listed, "--from", "air", *retune)
+    return listed
+
+
+def check_saved(scenario, plan, name):
+    """The file has just this plan, and re-planning from it changes nothing."""
+    assert Path(name).read_text() == saved_text(plan)
+    assert sections_of(scenario.text(), "--from", name)[1] == ["Changes: none"]
+
+
+def check_changes(air, plan, changes, listed):
+    """Making the changes to the air gives the plan, and a + marks each new, unpinned channel."""
     assert set(changes) == air ^ plan
     assert {pair for pair, words in changes.items() if words == "added"} == plan - air
     assert pairs_in(listed, "+") == plan - air - pairs_in(listed, "*")
 
-    kept, reasons = keep(scenario, air)
-    counts = Counter(cell for cell, _ in kept)
-    for cell, channel in air - plan:
-        close = [other for other in around(cell, scenario.reuse - 1) if other in scenario.demand]
-        if changes[cell, channel] == "given up":
-            assert any(counts[other] == 0 < scenario.demand[other] for other in close)
-        elif changes[cell, channel] != "moved":
-            assert changes[cell, channel] == reasons[cell, channel]
 
-    assert list(changes.values()).count("moved") <= allowance
+def close_to_dark_cells(scenario, pairs):
+    """Returns the cells that are closer than the reuse distance to one that these leave dark."""
+    lit = {cell for cell, _ in pairs}
+    dark = [cell for cell, demand in scenario.demand.items() if demand > 0 and cell not in lit]
+    return {other for cell in dark for other in around(cell, scenario.reuse - 1)}
+
+
+def check_reasons(scenario, kept, drop_reasons, changes):
+    """A channel is given up only near a cell that was dark after step 2. Any other that's gone,
+    and wasn't moved, has the reason that step 2 had for dropping it."""
+    may_give_up = close_to_dark_cells(scenario, kept)
+    for (cell, channel), words in changes.items():
+        if words == "given up":
+            assert cell in may_give_up, (cell, channel)
+        elif words not in ("added", "moved"):
+            assert words == drop_reasons[cell, channel], (cell, channel)
+
+
+def check_losses(kept, plan, changes):
+    """No cell ends with fewer channels than it had after step 2, unless something is given up."""
     if "given up" not in changes.values():
-        assert not counts - Counter(cell for cell, _ in plan)
+        assert not Counter(cell for cell, _ in kept) - Counter(cell for cell, _ in plan)
+
+
+def check_moves(scenario, air, allowance, plan, changes):
+    """The moves fit the allowance and spare held cells, and none is left that's sure to fit."""
+    moved = {pair for pair, words in changes.items() if words == "moved"}
     held = {pair for pair in air if pair[0] in scenario.held}
-    assert all(changes.get(pair) != "moved" for pair in held)
+    assert len(moved) <= allowance and moved.isdisjoint(held)
     check_no_move_is_left(scenario, plan, costly=air if allowance < len(air) else held)
-    assert sections_of(scenario.text(), "--from", "saved")[1] == ["Changes: none"]
+
+
+def check_replan(scenario, air, allowance, rng):
+    """Checks a re-plan from this air against each rule, and returns its changes."""
+    listed = replan(scenario, air, allowance, rng)
+    plan, changes = pairs_in(listed), read_changes(listed[1])
+    kept, drop_reasons = keep(scenario, air)
+
+    check_saved(scenario, plan, "saved")
+    check_changes(air, plan, changes, listed)
+    check_reasons(scenario, kept, drop_reasons, changes)
+    check_losses(kept, plan, changes)
+    check_moves(scenario, air, allowance, plan, changes)
     return changes
 
 
@@ -418,8 +460,7 @@ def check_replans(scenario, listed, rng):
     holds and with them. Returns each kind of change that it saw, and whether its cell was held."""
     air = pairs_in(listed)
     assert sections_of(scenario.text(), "--list", "--save", "air") == listed
-    assert Path("air").read_text() == saved_text(air)
-    assert sections_of(scenario.text(), "--from", "air")[1] == ["Changes: none"]
+    check_saved(scenario, air, "air")
 
     cells = sorted(scenario.demand)
     free = [cell for cell in cells if not scenario.pins[cell]] + [(-50, 50)]
