@@ -414,10 +414,10 @@ def check_reasons(scenario, kept, drop_reasons, changes):
             assert words == drop_reasons[cell, channel], (cell, channel)
 
 
-def check_losses(kept, plan, changes):
-    """No cell ends with fewer channels than it had after step 2, unless something is given up."""
-    if "given up" not in changes.values():
-        assert not Counter(cell for cell, _ in kept) - Counter(cell for cell, _ in plan)
+def check_losses(scenario, kept, plan):
+    """A cell ends with fewer channels than it had after step 2 only near one that was then dark."""
+    losses = Counter(cell for cell, _ in kept) - Counter(cell for cell, _ in plan)
+    assert set(losses) <= close_to_dark_cells(scenario, kept), losses
 
 
 def check_moves(scenario, air, allowance, plan, changes):
@@ -437,7 +437,7 @@ def check_replan(scenario, air, allowance, rng):
     check_saved(scenario, plan, "saved")
     check_changes(air, plan, changes, listed)
     check_reasons(scenario, kept, drop_reasons, changes)
-    check_losses(kept, plan, changes)
+    check_losses(scenario, kept, plan)
     check_moves(scenario, air, allowance, plan, changes)
     return changes
 
@@ -553,6 +553,16 @@ crowded = Scenario(40, reuse=2)
 crowded.add_demand(1, disc(ORIGIN, 2))
 crowded.add_demand(20, block(ORIGIN, (1, 0)))
 check_drawing(crowded, check(crowded))
+
+# 0,1 moves from channel 1 to 3, and then loses that to the dark 0,2. It never had 3 on the air, so
+# it ends with fewer channels though nothing is listed as given up.
+column = Scenario(3, reuse=2)
+column.add_demand(2, block(ORIGIN, (0, 3)))
+column.forbid([(2, 3)], single(ORIGIN))
+column.forbid([(1, 1)], single((0, 2)))
+changes = check_replan(column, {((0, 1), 1), ((0, 1), 2)}, 1, random.Random(0))
+assert [words for (cell, _), words in changes.items() if cell == (0, 1)] == ["moved"]
+assert "given up" not in changes.values()
 
 # About 100,000 cells, with a region that wants more than there is.
 large = Scenario(24, reuse=3)
