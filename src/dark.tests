@@ -1,4 +1,4 @@
-import ./drawn { Few, Spot, distance }
+import ./drawn { Few, LowChannel, Spot, distance, with_valid_lines }
 import ./parse { parse, parse_air }
 import ./patch { patch }
 import ./scenario { Scenario }
@@ -126,26 +126,22 @@ fn expect_model_turn(edit plan: Plan, cell: Cell, may_take_held: Bool) {
 
 test "each cell's turn agrees with a slow model" (
   more_channels: Few,
-  bans: List<(Spot, Few)>,
-  pins: List<(Spot, Few)>,
+  bans: List<(Spot, LowChannel)>,
+  pins: List<(Spot, LowChannel)>,
   busy: List<Spot>,
   holds: List<Spot>,
-  on_air: List<(Spot, Few)>,
+  on_air: List<(Spot, LowChannel)>,
   may_take_held: Bool,
 ) {
   set_time_limit(120s)
-  var text = "channels {2 + more_channels}\nreuse {each(2, 3)}\ndemand 3 at -4,-4 to 4,4\n"
-  lines = bans.map(((spot, below)) => "forbid {below + 1} at {spot.cell()} radius 1\n")
-    + pins.map(((spot, below)) => "pin {below + 1} at {spot.cell()}\n")
+  start = "channels {2 + more_channels}\nreuse {each(2, 3)}\ndemand 3 at -4,-4 to 4,4\n"
+  lines = bans.map(((spot, channel)) => "forbid {channel} at {spot.cell()} radius 1\n")
+    + pins.map(((spot, channel)) => "pin {channel} at {spot.cell()}\n")
     + holds.map(spot => "hold {spot.cell()} radius 2\n")
-  for line in lines {
-    _ = Plan(parse(text + line)) catch _ { continue }
-    text += line
-  }
 
   // The busy cells take all that they can, which leaves many others dark.
-  var plan = Plan(parse(text))
-  air = on_air.map(((spot, below)) => "{spot.cell()} {below + 1} {below + 2}\n").join("")
+  var plan = Plan(parse(with_valid_lines(start, lines)))
+  air = on_air.map(((spot, channel)) => "{spot.cell()} {channel} {channel + 1}\n").join("")
   plan.keep_all(parse_air(air))
   for spot in busy { patch(edit plan, [spot.cell()]) }
   for cell in plan.scenario.needs.keys() { expect_model_turn(edit plan, cell, may_take_held) }

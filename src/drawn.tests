@@ -1,11 +1,16 @@
 // Scenarios for tests to draw, as statements that can be written out as lines.
 import ./hex { Cell }
+import ./parse { parse }
+import ./plan { Plan }
 
 type Small = Int where -4 <= it <= 4
 pub type Few = Int where 0 <= it <= 4
 pub type SmallChannel = Int where 1 <= it <= 12
 pub type SmallReuse = Int where 1 <= it <= 5
 type Several<T> = List<T> where 1 <= it.size <= 3
+
+// There are so few of these that drawn pins, bans and on-air channels often clash.
+pub type LowChannel = Int where 1 <= it <= 5
 
 pub data Spot { q: Small, r: Small }
 
@@ -57,4 +62,16 @@ pub fn Statement.line(self) -> Text {
     :hold(shape) => "hold {shape.words()}\n"
     :lattice(u, v) => "lattice {u.cell()} {v.cell()}\n"
   }
+}
+
+// Returns a scenario's text with each line added in turn, unless the scenario would then be
+// refused.
+pub fn with_valid_lines(start: Str, lines: [Text]) -> Text {
+  var text: Text = start
+  for line in lines {
+    _ = Plan(parse(text + line)) catch _ { continue }
+    text += line
+  }
+
+  text
 }

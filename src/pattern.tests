@@ -1,4 +1,6 @@
-import ./drawn { Few, Shape, SmallChannel, SmallReuse, Spot, Statement }
+import ./drawn {
+  Few, LowChannel, Shape, SmallChannel, SmallReuse, Spot, Statement, with_valid_lines,
+}
 import ./lattice { candidates }
 import ./parse { parse }
 
@@ -72,12 +74,7 @@ test "no group goes without while another has two, one of which it could use" (
   var text = "channels 16\nreuse {each(2, 3)}\n" + Statement.demand(4, map).line()
   text += "demand {2 + more_demand} at 0,0 radius 1\n"
   text += "forbid {banned.0}-{banned.0 + banned.1} at 0,0 radius 20\n"
-  for statement in statements {
-    _ = Plan(parse(text + statement.line())) catch _ { continue }
-    text += statement.line()
-  }
-
-  scenario = parse(text)
+  scenario = parse(with_valid_lines(text, statements.map(statement => statement.line())))
   start = Plan(scenario)
   var plan = Plan(scenario), pattern = Pattern(candidates(scenario.reuse)[0], scenario)
   pattern.lay(edit plan)
@@ -140,19 +137,14 @@ fn model_misfit(plan: Plan, group: Group, channel: Channel) -> Misfit {
 
 test "how badly each channel suits each group agrees with a slow model" (
   reuse: SmallReuse,
-  pins: List<(Spot, Few)>,
+  pins: List<(Spot, LowChannel)>,
   statements: List<Statement>,
 ) {
   set_time_limit(120s)
-  var text = "channels 12\nreuse {reuse}\ndemand 2 at -4,-4 to 4,4\n"
-  lines = pins.map(((spot, below)) => "pin {below + 1} at {spot.cell()}\n")
+  start = "channels 12\nreuse {reuse}\ndemand 2 at -4,-4 to 4,4\n"
+  lines = pins.map(((spot, channel)) => "pin {channel} at {spot.cell()}\n")
     + statements.map(statement => statement.line())
-  for line in lines {
-    _ = Plan(parse(text + line)) catch _ { continue }
-    text += line
-  }
-
-  plan = Plan(parse(text))
+  plan = Plan(parse(with_valid_lines(start, lines)))
   pattern = Pattern(candidates(reuse)[0], plan.scenario)
   pool: List<Channel> = [1, 2, 4, 5, 7, 12]
   pin_costs = PinCosts(plan, pattern.lattice, pool)

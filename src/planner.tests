@@ -1,4 +1,4 @@
-import ./drawn { Few, SmallChannel, SmallReuse, Spot, Statement, distance }
+import ./drawn { Few, SmallChannel, SmallReuse, Spot, Statement, distance, with_valid_lines }
 import ./hex { Cell }
 import ./changes { changes }
 import ./parse { parse, parse_air }
@@ -12,14 +12,8 @@ fn scenario_of(
   reuse: SmallReuse,
   statements: [Statement],
 ) -> Scenario {
-  var text = "channels {channel_count}\nreuse {reuse}\ndemand 1 at 0,0 radius 3\n"
-  for statement in statements {
-    line = statement.line()
-    _ = Plan(parse(text + line)) catch _ { continue }
-    text += line
-  }
-
-  parse(text)
+  start = "channels {channel_count}\nreuse {reuse}\ndemand 1 at 0,0 radius 3\n"
+  parse(with_valid_lines(start, statements.map(statement => statement.line())))
 }
 
 test "every rule holds, and no cell is short of a channel that it could take" (
