@@ -5,60 +5,55 @@ const left = Cell { q: -1, r: 0 }
 const middle = Cell { q: 0, r: 0 }
 const right = Cell { q: 1, r: 0 }
 
-// The middle cell can only use channel 1, and both of its neighbors have it.
-fn patched(more_lines: Str) -> List<List<Channel>> {
-  text = "channels 2\nreuse 2\ndemand 1 at -1,0 to 1,0\nforbid 2 at 0,0\n{more_lines}"
-  var plan = Plan(parse(text))
-  plan.assign(left, 1)
-  plan.assign(right, 1)
+// Returns the channels of a row of three cells once it's patched. The `users` start with channel 1,
+// whether or not it's on the air.
+fn patched_row(
+  lines: Str,
+  users: [Cell],
+  air: Str = "",
+  allowance: Count = 0,
+) -> List<List<Channel>> {
+  var plan = Plan(parse("channels 2\nreuse 2\ndemand 1 at -1,0 to 1,0\n{lines}"))
+  plan.keep_all(parse_air(air), allowance)
+  for cell in users { plan.assign(cell, 1) }
   patch(edit plan, [left, middle, right])
   [left, middle, right].map(cell => copy plan.channels(cell))
+}
+
+// The middle cell can only use channel 1, and both of its neighbors have it.
+fn patched(more_lines: Str, air: Str = "", allowance: Count = 0) -> List<List<Channel>> {
+  patched_row("forbid 2 at 0,0\n{more_lines}", [left, right], air, allowance)
 }
 
 test "neighbors move aside to make room" { expect patched("") == [[2], [1], [2]] }
 
 test "one move can serve two cells" {
   // Only channel 1 suits the outer cells. The left one is served by moving the middle one.
-  text = "channels 2\nreuse 2\ndemand 1 at -1,0 to 1,0\nforbid 2 at -1,0\nforbid 2 at 1,0"
-  var plan = Plan(parse(text))
-  plan.assign(middle, 1)
-  patch(edit plan, [left, middle, right])
-  expect [left, middle, right].map(cell => copy plan.channels(cell)) == [[1], [2], [1]]
+  expect patched_row("forbid 2 at -1,0\nforbid 2 at 1,0", [middle]) == [[1], [2], [1]]
 }
 
 test "nobody moves if one of them can't" {
   expect patched(each("pin 1 at 1,0", "forbid 2 at 1,0", "pin 1 at -1,0")) == [[1], [], [1]]
 }
 
-// The same row, where the outer cells have channel 1 whether or not it's on the air.
-fn patched_within(allowance: Count, air: Str, more_lines: Str = "") -> List<List<Channel>> {
-  text = "channels 2\nreuse 2\ndemand 1 at -1,0 to 1,0\nforbid 2 at 0,0\n{more_lines}"
-  var plan = Plan(parse(text))
-  plan.keep_all(parse_air(air), allowance)
-  plan.assign(left, 1)
-  plan.assign(right, 1)
-  patch(edit plan, [left, middle, right])
-  [left, middle, right].map(cell => copy plan.channels(cell))
-}
-
 test "neighbors move only if all their on-air channels fit the allowance" {
   (air, cost) = each(("-1,0 1\n1,0 1", 2), ("1,0 1", 1), ("0,0 2\n1,0 3", 0))
   allowance = each(0, 1, 2, 1_000_000_000)
-  expect patched_within(allowance, air)
+  expect patched("", air, allowance)
     == if allowance >= cost { [[2], [1], [2]] } else { [[1], [], [1]] }
 }
 
 test "nobody moves if one of them is held, whatever the allowance" {
   hold = each("hold -1,0", "hold 1,0")
-  expect patched_within(1_000_000_000, "-1,0 1\n1,0 1", hold) == [[1], [], [1]]
+  expect patched(hold, air: "-1,0 1\n1,0 1", allowance: 1_000_000_000) == [[1], [], [1]]
 }
 
 test "a held cell moves off a channel that it didn't have on the air" {
-  expect patched_within(0, "1,0 3", "hold -1,0 to 1,0") == [[2], [1], [2]]
+  expect patched("hold -1,0 to 1,0", air: "1,0 3") == [[2], [1], [2]]
 }
 
 test "neighbors move aside for a held cell" {
-  expect patched_within(2, "-1,0 1\n1,0 1", "hold 0,0") == [[2], [1], [2]]
+  expect patched("hold 0,0", air: "-1,0 1\n1,0 1", allowance: 2) == [[2], [1], [2]]
 }
 
 test "in a re-plan, a win makes room for a cell three neighbors away" {
