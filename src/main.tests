@@ -11,6 +11,21 @@ fn refused(exit_code: u8, message: Str) -> CommandResult {
   CommandResult { exit_code, stderr: "hexplan: {message}\n" }
 }
 
+// Plans a scenario afresh, and expects just this list.
+fn expect_plan(input: Str, stdout: Str) {
+  with_tool(() => {
+    expect run_command("--list", input: input) == CommandResult { stdout }
+  })
+}
+
+// Re-plans a scenario from this air, and expects just this list.
+fn expect_replan(options: Str, air: Str, input: Str, stdout: Str) {
+  with_tool(() => {
+    scenarios.write_file("air.txt", air)
+    expect run_command("--list --from air.txt {options}", input: input) == CommandResult { stdout }
+  })
+}
+
 test "prints the plan for a file, or for standard input" with scenarios {
   stdout = """
     4 cells, 3 channels, reuse distance 2
@@ -115,9 +130,9 @@ test "a map that's too large is refused, but a ban may be of any size" with scen
   with_tool(() => {
     expect run_command("", input: "channels 12\nreuse 3\ndemand 1 at 0,0 radius 10000\n")
       == refused(1, "line 3: the map would have more than 2,000,000 cells")
-    input = "channels 2\nreuse 2\ndemand 1 at 0,0\nforbid 1 at 0,0 radius 1000000000\n"
-    expect run_command("--list", input: input) == CommandResult { stdout }
   })
+
+  expect_plan("channels 2\nreuse 2\ndemand 1 at 0,0\nforbid 1 at 0,0 radius 1000000000\n", stdout)
 }
 
 test "a reader that goes away ends the tool with 141" with scenarios {
@@ -165,9 +180,7 @@ test "all three cells in a row are served, though more is then unmet" with scena
 
     """
 
-  with_tool(() => {
-    expect run_command("--list", input: input) == CommandResult { stdout }
-  })
+  expect_plan(input, stdout)
 }
 
 test "a cell that forbids every channel stays dark, while others are served" with scenarios {
@@ -216,9 +229,7 @@ test "a cell that forbids every channel stays dark, while others are served" wit
 
     """
 
-  with_tool(() => {
-    expect run_command("--list", input: input) == CommandResult { stdout }
-  })
+  expect_plan(input, stdout)
 }
 
 test "a dark cell takes a channel that isn't pinned" with scenarios {
@@ -261,9 +272,7 @@ test "a dark cell takes a channel that isn't pinned" with scenarios {
 
     """
 
-  with_tool(() => {
-    expect run_command("--list", input: input) == CommandResult { stdout }
-  })
+  expect_plan(input, stdout)
 }
 
 test "a cell that gave up a channel gets another" with scenarios {
@@ -307,9 +316,7 @@ test "a cell that gave up a channel gets another" with scenarios {
 
     """
 
-  with_tool(() => {
-    expect run_command("--list", input: input) == CommandResult { stdout }
-  })
+  expect_plan(input, stdout)
 }
 
 test "a cell stays dark if its neighbors have nothing to spare" with scenarios {
@@ -348,9 +355,7 @@ test "a cell stays dark if its neighbors have nothing to spare" with scenarios {
 
     """
 
-  with_tool(() => {
-    expect run_command("--list", input: input) == CommandResult { stdout }
-  })
+  expect_plan(input, stdout)
 }
 
 test "saves each cell that has channels, and prints what it would have" with scenarios {
@@ -503,13 +508,6 @@ test "a saved plan is changed where a ban calls for it, and then stays as it is"
     expect run_command("--list --from air.txt --save air.txt", input: after)
       == CommandResult { stdout: changed }
     expect run_command("--list --from air.txt", input: after) == CommandResult { stdout: unchanged }
-  })
-}
-
-fn expect_replan(options: Str, air: Str, input: Str, stdout: Str) {
-  with_tool(() => {
-    scenarios.write_file("air.txt", air)
-    expect run_command("--list --from air.txt {options}", input: input) == CommandResult { stdout }
   })
 }
 
@@ -749,9 +747,7 @@ test "without --from, a hold changes nothing" with scenarios {
 
     """
 
-  with_tool(() => {
-    expect run_command("--list", input: input) == CommandResult { stdout }
-  })
+  expect_plan(input, stdout)
 }
 
 test "a hold that's wrong is refused by its line number, with or without --from" with scenarios {
