@@ -1,0 +1,126 @@
+// Moving on-air channels within the allowance of --retune. holds.tests has it with held cells.
+import server/scenarios { run_command }
+import ../main { expect_replan, refused, with_tool }
+
+test "--retune needs --from, and a number from 0 to 1,000,000,000" with scenarios {
+  with_tool(() => {
+    scenarios.write_file("air.txt", "")
+    expect run_command("strip --retune 0") == refused(2, "--retune needs --from (see --help)")
+    for (number, exit_code) in [("0", 0), ("1000000000", 0), ("1000000001", 2), ("-1", 2)] {
+      expect run_command("strip --from air.txt --retune={number}").exit_code == exit_code
+    }
+  })
+}
+
+test "nobody moves if the allowance covers only some of the moves" with scenarios {
+  air = "0,0 1\n1,0 3\n2,0 1\n"
+  input = """
+    channels 3
+    reuse 2
+    demand 1 at 0,0 to 2,0
+    demand 2 at 1,0
+    forbid 2 at 1,0
+    """
+  stdout = """
+    3 cells, 3 channels, reuse distance 2
+    Demand 4 = 3 assigned + 1 unmet
+
+    Changes: none
+
+    Map (* pinned, + new)
+    cell  demand  assigned  unmet  channels
+    0,0        1         1      0  1
+    1,0        2         1      1  3
+    2,0        1         1      0  1
+
+    Closest reuse
+    channel  cells  steps  between
+          1      2      2  0,0 and 2,0
+          3      1      -  not reused
+    Unused channels: 2
+
+    Unmet demand
+    cell  demand  assigned  unmet  channels
+    1,0        2         1      1  3
+
+    """
+
+  expect_replan("--retune 1", air, input, stdout)
+}
+
+test "neighbors are retuned if the allowance covers them all" with scenarios {
+  air = "0,0 1\n1,0 3\n2,0 1\n"
+  input = """
+    channels 3
+    reuse 2
+    demand 1 at 0,0 to 2,0
+    demand 2 at 1,0
+    forbid 2 at 1,0
+    """
+  stdout = """
+    3 cells, 3 channels, reuse distance 2
+    Demand 4 = 4 assigned + 0 unmet
+
+    Changes: 2 dropped, 3 added, in 3 cells
+    cell  channel  change
+    0,0         1  moved
+    0,0         2  added
+    1,0         1  added
+    2,0         1  moved
+    2,0         2  added
+
+    Map (* pinned, + new)
+    cell  demand  assigned  unmet  channels
+    0,0        1         1      0  2+
+    1,0        2         2      0  1+ 3
+    2,0        1         1      0  2+
+
+    Closest reuse
+    channel  cells  steps  between
+          1      1      -  not reused
+          2      2      2  0,0 and 2,0
+          3      1      -  not reused
+
+    Unmet demand: none
+
+    """
+
+  expect_replan("--retune 2", air, input, stdout)
+}
+
+test "--retune moves nothing if all demand is met without it" with scenarios {
+  air = "0,0 1\n"
+  input = """
+    channels 3
+    reuse 2
+    demand 1 at 0,0 to 0,2
+    demand 2 at 0,1
+    """
+  stdout = """
+    3 cells, 3 channels, reuse distance 2
+    Demand 4 = 4 assigned + 0 unmet
+
+    Changes: 0 dropped, 3 added, in 2 cells
+    cell  channel  change
+    0,1         2  added
+    0,1         3  added
+    0,2         1  added
+
+    Map (* pinned, + new)
+    cell  demand  assigned  unmet  channels
+    0,0        1         1      0  1
+    0,1        2         2      0  2+ 3+
+    0,2        1         1      0  1+
+
+    Closest reuse
+    channel  cells  steps  between
+          1      2      2  0,0 and 0,2
+          2      1      -  not reused
+          3      1      -  not reused
+
+    Unmet demand: none
+
+    """
+
+  expect_replan("--retune {each(0, 1, 1_000_000_000)}", air, input, stdout)
+}
