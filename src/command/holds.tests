@@ -263,3 +263,46 @@ test "a hold doesn't leave a neighbor dark, though a pin does" with scenarios {
       == "Changes: none"
   })
 }
+
+test "a held cell yields to a pin, and then to a dark cell" with scenarios {
+  air = "0,1 1 2 3\n"
+  input = """
+    channels 3
+    reuse 2
+    demand 1 at 0,0 to 0,2
+    demand 3 at 0,1
+    pin 1 at 0,0
+    forbid 1-2 at 0,2
+    hold 0,1
+    """
+  stdout = """
+    3 cells, 3 channels, reuse distance 2
+    Demand 5 = 3 assigned + 2 unmet
+
+    Changes: 2 dropped, 2 added, in 3 cells
+    cell  channel  change
+    0,0         1  added
+    0,1         1  too close
+    0,1         3  given up
+    0,2         3  added
+
+    Map (* pinned, + new)
+    cell  demand  assigned  unmet  channels
+    0,0        1         1      0  1*
+    0,1        3         1      2  2
+    0,2        1         1      0  3+
+
+    Closest reuse
+    channel  cells  steps  between
+          1      1      -  not reused
+          2      1      -  not reused
+          3      1      -  not reused
+
+    Unmet demand
+    cell  demand  assigned  unmet  channels
+    0,1        3         1      2  2
+
+    """
+
+  expect_replan("", air, input, stdout)
+}

@@ -17,6 +17,12 @@ test "a scenario that's wrong or can't be read prints no plan" with scenarios {
   })
 }
 
+test "of two pins that are too close, the later one is refused" with scenarios {
+  input = "channels 4\nreuse 3\ndemand 1 at 0,0 radius 2\npin 1 at 0,0\npin 1 at 1,1\n"
+  message = "line 5: can't pin channel 1 at 1,1: it's also pinned closer than the reuse distance"
+  with_tool(() => { expect run_command("", input: input) == refused(1, message) })
+}
+
 test "a map that's too large is refused, but a ban may be of any size" with scenarios {
   stdout = """
     1 cell, 2 channels, reuse distance 2

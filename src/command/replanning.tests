@@ -152,3 +152,39 @@ test "a plan on the air that's wrong or can't be read leaves nothing printed or 
     expect scenarios.read_file("new.txt") is none
   })
 }
+
+test "with nothing on the air, every channel is added, and a pin keeps its mark" with scenarios {
+  air = ""
+  input = """
+    channels 2
+    reuse 2
+    demand 1 at 0,0 to 0,2
+    pin 2 at 0,1
+    """
+  stdout = """
+    3 cells, 2 channels, reuse distance 2
+    Demand 3 = 3 assigned + 0 unmet
+
+    Changes: 0 dropped, 3 added, in 3 cells
+    cell  channel  change
+    0,0         1  added
+    0,1         2  added
+    0,2         1  added
+
+    Map (* pinned, + new)
+    cell  demand  assigned  unmet  channels
+    0,0        1         1      0  1+
+    0,1        1         1      0  2*
+    0,2        1         1      0  1+
+
+    Closest reuse
+    channel  cells  steps  between
+          1      2      2  0,0 and 0,2
+          2      1      -  not reused
+
+    Unmet demand: none
+
+    """
+
+  expect_replan("", air, input, stdout)
+}

@@ -124,3 +124,51 @@ test "--retune moves nothing if all demand is met without it" with scenarios {
 
   expect_replan("--retune {each(0, 1, 1_000_000_000)}", air, input, stdout)
 }
+
+test "a cell that moves may then lose its new channel to a dark cell" with scenarios {
+  air = "0,1 1 2\n0,3 3 4\n"
+  input = """
+    channels 4
+    reuse 2
+    demand 2 at 0,0 to 0,3
+    forbid 2-4 at 0,0
+    forbid 4 at 0,1
+    forbid 1 2 4 at 0,2
+    forbid 1-2 at 0,3
+    """
+  stdout = """
+    4 cells, 4 channels, reuse distance 2
+    Demand 8 = 4 assigned + 4 unmet
+
+    Changes: 2 dropped, 2 added, in 4 cells
+    cell  channel  change
+    0,0         1  added
+    0,1         1  moved
+    0,2         3  added
+    0,3         3  given up
+
+    Map (* pinned, + new)
+    cell  demand  assigned  unmet  channels
+    0,0        2         1      1  1+
+    0,1        2         1      1  2
+    0,2        2         1      1  3+
+    0,3        2         1      1  4
+
+    Closest reuse
+    channel  cells  steps  between
+          1      1      -  not reused
+          2      1      -  not reused
+          3      1      -  not reused
+          4      1      -  not reused
+
+    Unmet demand
+    cell  demand  assigned  unmet  channels
+    0,0        2         1      1  1+
+    0,1        2         1      1  2
+    0,2        2         1      1  3+
+    0,3        2         1      1  4
+
+    """
+
+  expect_replan("--retune 1", air, input, stdout)
+}
