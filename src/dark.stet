@@ -26,7 +26,7 @@ spec fn can_take(plan: Plan, cell: Cell, channel: Channel) -> Bool {
 }
 
 // The channels that a dark cell is to leave with its neighbors: none in particular, those that held
-// cells had on the air, or all that were on the air.
+// cells had on the air, or all that were on the air. Only the claims ask about the last.
 pub type Spared = nothing | held | on_air
 
 spec fn is_spared(plan: Plan, cell: Cell, channel: Channel, spared: Spared) -> Bool {
