@@ -37,9 +37,11 @@ The rules about a plan hold whether it's made afresh or re-planned, whatever was
 - A line ends with LF or CR LF. Any other line break within a line, such as a CR by itself or
   U+2028, is refused, even in a comment.
 - A `lattice` is refused if its vectors lie on one line.
-- Only the order of `demand` lines that overlap changes the plan. The same pin given twice counts once.
-- A plan on the air lists single channels, and no ranges. A line that isn't UTF-8 is a bad line. An
-  empty file is a plan with nothing on the air.
+- Only the order of `demand` lines that overlap changes the plan. Bans and holds may overlap too, and
+  the same pin given twice counts once.
+- A plan on the air has comments, blank lines, cells and channel numbers as a scenario does, but no
+  ranges. Order and repeats don't matter, and a cell may list no channels. A line that isn't UTF-8 is a
+  bad line. An empty file is a plan with nothing on the air.
 
 ### Planning
 - Steps are counted straight across the grid, even over cells that aren't on the map.
@@ -65,10 +67,13 @@ The rules about a plan hold whether it's made afresh or re-planned, whatever was
   back, so a held cell can't be moved off it then either.
 - An on-air channel counts once toward `--retune`, however often it's moved, and counts even if it comes
   back. So Changes may list fewer than N as `moved` while a cell that one more move would help stays short.
+- A held cell that's short still gains channels, and those may be moved like any others.
 - A re-plan doesn't warn when planning afresh would do better.
 
-### Printing
+### Printing and exiting
 - Without `--from`, a channel that a dark cell took has a `+` unless it was dealt to that cell's group.
+- A cell that's listed only as `moved` may end with fewer channels, if a dark cell took the one it moved to.
+- Held cells have no mark in the output or the saved file.
 - A pin that wasn't on the air is listed as `added`, and keeps its `*`.
 - If several pairs tie for a channel's closest reuse, one is printed.
 - In the drawing, a `:` stands for empty rows. A cell with too many channels to draw shows their count,

@@ -1,4 +1,5 @@
-// Reads a scenario, or a plan that's on the air, from its text. README.md describes the formats.
+// Reads a scenario, or a plan that's on the air, from its text. README.md describes the formats,
+// and NOTES.md has their finer points.
 import ./channels { Channel, Span, is_in }
 import ./hex { Area, Cell, Coordinate, Count, Positive, max_number }
 import ./lattice { Lattice, of_vectors }

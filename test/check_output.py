@@ -1,6 +1,7 @@
 #!/usr/bin/env python3
-# Checks what the built program prints against the rules in NOTES.md, with none of its code. This
-# covers what the proofs don't: reading the scenario and the air, and printing and saving the plan.
+# Checks what the built program prints against the rules in README.md and NOTES.md, with none of its
+# code. This covers what the proofs don't: reading the scenario and the air, and printing and saving
+# the plan.
 import functools
 import itertools
 import os
@@ -310,7 +311,7 @@ def users_near(scenario, pairs, cell, channel):
 
 
 def keep(scenario, air):
-    """Follows steps 1 and 2 of re-planning. Returns what's then kept, and why the rest isn't."""
+    """Follows steps 1 and 2 in README.md. Returns what's then kept, and why the rest isn't."""
     kept = {(cell, channel) for cell, channels in scenario.pins.items() for channel in channels}
     counts, reasons = Counter(cell for cell, _ in kept), {}
     for cell, channel in sorted(air - kept, key=lambda pair: (pair[0] not in scenario.held, pair)):
