@@ -1,3 +1,4 @@
+import ./drawn { Few }
 import ./parse { parse, parse_air }
 import ./hex { Count }
 
@@ -70,4 +71,43 @@ test "in a re-plan, a win makes room for a cell three neighbors away" {
   plan.keep_all(parse_air("{row[1]} 2\n{row[2]} 1"), allowance: 2)
   patch(edit plan, row.reversed())
   expect row.map(cell => copy plan.channels(cell)) == [[2], [3], [2], [1]]
+}
+
+// What a neighbor does with a channel that the middle cell could use.
+type Use = unused | on_air | pinned
+
+test "a short cell wins the lowest channels whose moves can be made and fit what's left" (
+  uses_by_channel: [[Use; 2]; 4],
+  demand: Few,
+) {
+  // Only the neighbors can use channels 5 to 8, so they always have somewhere to move to.
+  var text = "channels 8\nreuse 2\ndemand {demand} at {middle}\nforbid 5-8 at {middle}\n", air = ""
+  for side, cell in [left, right] {
+    text += "demand {uses_by_channel.count(both => both[side] != :unused)} at {cell}\n"
+    for index, both in uses_by_channel {
+      if both[side] == :on_air { air += "{cell} {index + 1}\n" }
+      if both[side] == :pinned { text += "pin {index + 1} at {cell}\n" }
+    }
+  }
+
+  allowance = each(0..9)
+  var plan = Plan(parse(text))
+  plan.keep_all(parse_air(air), allowance)
+  patch(edit plan, [left, middle, right])
+
+  // Free channels come first, and then those that need moves.
+  var won = List<Int>(), spent = 0
+  for needs_moves in [false, true] {
+    for index, both in uses_by_channel {
+      cost = both.count(use => use == :on_air)
+      if both.has(:pinned) or needs_moves != (cost > 0) { continue }
+      if won.size < demand and spent + cost <= allowance {
+        won.push(index + 1)
+        spent += cost
+      }
+    }
+  }
+
+  expect plan.channels(middle).sorted() == won.sorted()
+  for (cell, channel) in plan.air { expect plan.channels(cell).has(channel) != won.has(channel) }
 }
