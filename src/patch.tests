@@ -111,3 +111,32 @@ test "a short cell wins the lowest channels whose moves can be made and fit what
   expect plan.channels(middle).sorted() == won.sorted()
   for (cell, channel) in plan.air { expect plan.channels(cell).has(channel) != won.has(channel) }
 }
+
+test "a channel that's freed during a pass doesn't come before a lower one that needs a move" {
+  // The left cell moves off channel 2 for the outer one, which frees it for the middle one too.
+  outer = Cell { q: -2, r: 0 }
+  var text = "channels 3\nreuse 2\ndemand 1 at {outer} to {right}\n"
+  for (cell, banned) in [(outer, "1 3"), (left, "1"), (middle, "3"), (right, "2")] {
+    text += "forbid {banned} at {cell}\n"
+  }
+
+  var plan = Plan(parse(text))
+  plan.keep_all(parse_air("{left} 2\n{right} 1"), allowance: 2)
+  patch(edit plan, [outer, left, middle, right])
+  expect [outer, left, middle, right].map(cell => copy plan.channels(cell)) == [[2], [3], [1], [3]]
+}
+
+test "a neighbor doesn't go back to a channel that it passed over earlier in the pass" {
+  // For the first cell, -1,0 finds nowhere to move to from channel 1. The second cell's win then
+  // frees channel 3 for it, but 0,0 still wins channel 2, with the last of the allowance.
+  cells = [(-1, -1), (-3, 0), (-2, 0), (-1, 0), (0, 0), (1, 0)].map(((q, r)) => Cell { q, r })
+  var text = "channels 3\nreuse 2\n"
+  for index, banned in ["2 3", "1 2", "1", "2", "3", "1"] {
+    text += "demand 1 at {cells[index]}\nforbid {banned} at {cells[index]}\n"
+  }
+
+  var plan = Plan(parse(text))
+  plan.keep_all(parse_air("-2,0 3\n-1,0 1\n1,0 2"), allowance: 2)
+  patch(edit plan, cells)
+  expect cells.map(cell => copy plan.channels(cell)) == [[], [3], [2], [1], [2], [3]]
+}
