@@ -1,5 +1,11 @@
 # Notes
 
+## Open question
+Should a neighbor be able to move to a channel that it found in use earlier in a pass of patching, and
+that's since been freed? Today it can't, which saves searching again (see [Planning](#planning)). So a short
+cell may win a higher channel than it otherwise would, and more demand may be left unmet. "A neighbor doesn't
+go back…" in src/patch.tests is an example. Allowing it would change some plans.
+
 ## Rules that must always hold
 The rules about a plan hold whether it's made afresh or re-planned, whatever was on the air.
 
@@ -50,8 +56,13 @@ The rules about a plan hold whether it's made afresh or re-planned, whatever was
   what its dark cells can take.
 - Channels are matched to groups 1,024 at a time, starting with those that the fewest cells forbid. So
   with more channels than that, a group may miss one that suits it, unless it's patched in or taken.
-- A short cell wins the lowest channel that its neighbors can all move off, even if a higher one would
-  use less of the `--retune` allowance. If the moves don't all fit the allowance, nobody moves.
+- A short cell wins the lowest channel whose moves can all be made and all fit what's left of the
+  `--retune` allowance, even if a higher one would use less of it. If a channel's moves don't all fit,
+  none of them is made, and the next channel is tried. This yields to rule 11: every N gives the re-plan
+  without `--retune`, if that meets all demand and lists nothing as `given up`.
+- Patching goes in passes. Each gives out the free channels, and then gives every cell that's still short
+  a turn to win others. A neighbor that's asked to move doesn't try a channel again in the same pass once
+  it has found it in use, even if it's since been freed. Until the next pass, that move can't be made.
 - Dark cells take their turns a group at a time, from 0,0 outward. When all have had a turn, what they
   freed is patched in, and those that are still dark try again. Held cells' on-air channels are left
   alone until a whole round serves nobody. Then they may be taken, for one round.

@@ -221,8 +221,8 @@ These things are only tested:
 - **Lattices.** How closely one repeats is measured correctly, those that are found keep the reuse
   distance, and the first has the fewest groups possible.
 - **How good the plan is.** The pattern is laid and continued as step 3 says, and serving dark cells
-  changes neither it nor the lattice. No move is left that would win a channel, though only a few examples
-  try that with a tight allowance.
+  changes neither it nor the lattice. A short cell wins the channel that NOTES.md says. No move is left that
+  would win a channel, though only maps of a few cells try that with a tight allowance.
 - **The rest of re-planning.** The other turns of step 2 come in order, an allowance that isn't needed
   changes nothing, and neither does a hold without `--from`.
 - **Saving.** The file is replaced whole or left untouched, through simulated kills, power cuts and disk
